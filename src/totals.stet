@@ -1,0 +1,67 @@
+// What a student's attempts add up to.
+import ./grades { Grade }
+import ./units { Credits, GivenCredits, Gpa, GradePoints, Percent, grade_points }
+
+// One try at a course.
+pub data Attempt { credits: GivenCredits, grade: Grade }
+
+pub data Totals {
+  attempted: Credits = 0,
+  earned: Credits = 0,
+  pending: Credits = 0,  // What would be added to `earned` if every open incomplete were passed.
+  graded: Credits = 0,   // The credits that are in the GPA.
+  points: GradePoints = 0,
+}
+  where earned >= 0
+    and pending >= 0
+    and earned + pending <= attempted
+    and 0 <= points.units <= 400 * graded.units
+
+// What the attempt counts for if it's the only one at its course.
+pub fn Attempt.totals(self) -> Totals {
+  Totals {
+    attempted: @credits,
+    earned: if @grade.is_passing { @credits } else { 0 },
+    pending: if @grade is :incomplete { @credits } else { 0 },
+    graded: if @grade.value is not none { @credits } else { 0 },
+    points: if @grade.value is some(value) { grade_points(@credits, value) } else { 0 },
+  }
+}
+
+pub fn Totals.plus(self, other: Totals) -> Totals {
+  Totals {
+    attempted: @attempted + other.attempted,
+    earned: @earned + other.earned,
+    pending: @pending + other.pending,
+    graded: @graded + other.graded,
+    points: @points + other.points,
+  }
+}
+
+// A student with no letter grades has no GPA to fall short with.
+pub fn Totals.meets_gpa(self, minimum: Gpa) -> Bool { @points >= grade_points(@graded, minimum) }
+
+pub fn Totals.meets_completion(self, minimum: Percent) -> Bool {
+  @earned * 10_000 >= @attempted * minimum.units
+}
+
+pub fn Totals.gpa(self) -> Gpa? {
+  // It's rounded down, so that the figure shown is below a threshold just when the real one is.
+  claim every minimum: Gpa {
+    (result is some(shown) and shown < minimum) == not @meets_gpa(minimum)
+  }
+
+  if @graded == 0 { return none }
+  Gpa.units(@points.units / @graded.units)
+}
+
+// The share of attempted credits that were earned.
+pub fn Totals.completion(self) -> Percent? {
+  // It's rounded down, for the same reason as the GPA.
+  claim every minimum: Percent {
+    (result is some(shown) and shown < minimum) == not @meets_completion(minimum)
+  }
+
+  if @attempted == 0 { return none }
+  Percent.units(@earned.units * 10_000 / @attempted.units)
+}
