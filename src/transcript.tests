@@ -1,0 +1,45 @@
+fn transcript_of(results: [(Str, Grade)]) -> Transcript {
+  var transcript = Transcript()
+  for (course, grade) in results {
+    transcript.add(course_key(course), Attempt { credits: 3, grade })
+  }
+
+  transcript
+}
+
+test "different courses each earn their credits" {
+  expect transcript_of([("MATH 101", :a), ("MATH 102", :c)]).totals(:latest)
+    == Totals { attempted: 6, earned: 6, graded: 6, points: 18 }
+}
+
+test "another spelling of a course is still a repeat" {
+  spelling = each("math 101", "MATH101", " Math\t 101 ", "MATH\u{a0}101")
+  expect transcript_of([("MATH 101", :d), (spelling, :a)]).totals(:latest)
+    == Totals { attempted: 6, earned: 3, graded: 3, points: 12 }
+}
+
+test "resolving an incomplete isn't another attempt" {
+  var transcript = transcript_of([("ART 1", :incomplete)])
+  was_open = transcript.resolve(course_key("ART 1"), :b)
+  expect was_open
+  expect transcript.totals(:latest) == Totals { attempted: 3, earned: 3, graded: 3, points: 9 }
+}
+
+test "a late grade doesn't replace that of a later attempt" {
+  var transcript = transcript_of([("ART 1", :incomplete), ("ART 1", :a)])
+  _ = transcript.resolve(course_key("ART 1"), :f)
+  expect transcript.totals(:latest).gpa() == 4
+}
+
+test "the oldest incomplete is resolved first" {
+  var transcript = transcript_of([("ART 1", :incomplete), ("ART 1", :incomplete)])
+  _ = transcript.resolve(course_key("ART 1"), :c)
+  expect transcript == transcript_of([("ART 1", :c), ("ART 1", :incomplete)])
+}
+
+test "only an incomplete can be resolved" {
+  var transcript = transcript_of([("ART 1", :f)])
+  was_open = transcript.resolve(course_key(each("ART 1", "ART 2")), :a)
+  expect not was_open
+  expect transcript == transcript_of([("ART 1", :f)])
+}
