@@ -1,0 +1,49 @@
+// The aid office's standards, and whether a student's totals meet them.
+import ./repeats { RepeatRule }
+import ./totals { Totals }
+import ./units { Credits, GivenCredits, Gpa, Percent }
+
+pub data Policy {
+  min_gpa: Gpa,
+  min_completion: Percent,
+  program_credits: GivenCredits,  // What a student has to earn to finish.
+  credit_limit: GivenCredits,     // The ceiling on attempted credits.
+  repeats: RepeatRule = :latest,
+} where program_credits <= credit_limit, "credit_limit can't be less than program_credits"
+
+pub type Standard = gpa | completion | credit_limit
+
+pub fn Policy.meets(self, standard: Standard, totals: Totals) -> Bool {
+  match standard {
+    :gpa => totals.meets_gpa(@min_gpa)
+    :completion => totals.meets_completion(@min_completion)
+    :credit_limit => @can_finish(totals)
+  }
+}
+
+pub fn Policy.shortfalls(self, totals: Totals) -> List<Standard> {
+  claim every standard: Standard { result.has(standard) == not @meets(standard, totals) }
+
+  Standard.all.filter(standard => not @meets(standard, totals))
+}
+
+// The fewest credits that the student has yet to attempt. An open incomplete can still be passed
+// without another attempt.
+pub fn Policy.credits_to_go(self, totals: Totals) -> Credits {
+  max(@program_credits - totals.earned - totals.pending, 0)
+}
+
+// Whether passing every open incomplete and `more` new credits would finish within the limit.
+spec fn Policy.finishes_with(self, totals: Totals, more: Credits) -> Bool {
+  more >= 0
+    and totals.earned + totals.pending + more >= @program_credits
+    and totals.attempted + more <= @credit_limit
+}
+
+pub fn Policy.can_finish(self, totals: Totals) -> Bool {
+  claim result == any more: Credits { @finishes_with(totals, more) }
+
+  to_go = @credits_to_go(totals)
+  prove @finishes_with(totals, to_go) == (totals.attempted + to_go <= @credit_limit)
+  totals.attempted + to_go <= @credit_limit
+}
