@@ -1,0 +1,99 @@
+// How a standing changes with an appeal, and at the end of a term.
+import ./policy { Standard }
+import ./totals { Totals }
+import ./units { GivenCredits, Gpa, Percent }
+
+pub type TermCount = Int where it >= 1
+
+// A recovery plan, which sets targets for each term by itself.
+pub data Plan {
+  min_gpa: Gpa,
+  min_completion: Percent,
+  min_credits: GivenCredits = 0,  // The credits to pass.
+  terms: TermCount? = none,  // How many more terms of study it covers. With none, it has no end.
+}
+
+pub type Standing = good | warning | suspended | probation(Plan?)
+
+// The office's decision on an appeal.
+pub type Appeal = approved(Plan?) | denied
+
+// Why a term ended with the standing that it did.
+pub type Reason =
+  | meets_standards
+  | fell_short
+  | cannot_finish
+  | short_after_warning
+  | short_after_probation
+  | still_short
+  | meets_plan
+  | missed_plan
+  | plan_ended
+  | sat_out
+
+pub data Decision { standing: Standing, reason: Reason }
+
+pub fn Standing.has_aid(self) -> Bool { self is not :suspended }
+
+pub fn Plan.is_met_by(self, term: Totals) -> Bool {
+  term.meets_gpa(@min_gpa)
+    and term.meets_completion(@min_completion)
+    and term.earned >= @min_credits
+}
+
+pub fn after_appeal(before: Standing, appeal: Appeal) -> Standing {
+  // An appeal leads nowhere but to probation, and a suspension is lifted just when it's approved.
+  claim result == before or result is :probation(_)
+  claim if before is :suspended { result.has_aid() == (appeal is :approved(_)) }
+
+  match (before, appeal) {
+    (:suspended, :approved(plan)) => :probation(plan)
+    (:probation(_), :approved(some(revised))) => :probation(revised)
+    else => before
+  }
+}
+
+// Decides the standing from the term's own totals, and the standards that the whole record misses.
+pub fn after_term(before: Standing, term: Totals, shortfalls: [Standard]) -> Decision {
+  spec studied = term.attempted > 0
+
+  claim if studied { (result.standing is :good) == shortfalls.is_empty() }
+  claim if studied and result.standing is :warning { before is :good }
+  claim if not studied and before is :suspended { result.standing is :suspended }
+
+  // Meeting a plan keeps aid for every term that the plan covers, and a term off uses up none.
+  claim if before is :probation(some(plan)) and plan.is_met_by(term) and plan.terms != 1 {
+    result.standing.has_aid()
+  }
+
+  claim if not studied and before is :probation(_) { result.standing == before }
+
+  // Only an appeal starts probation, or keeps aid for a student who can't finish within the limit.
+  claim if result.standing is :probation(_) { before is :probation(_) }
+  claim if shortfalls.has(:credit_limit) { result.standing is :suspended | :probation(_) }
+
+  // The limit applies even in a term off, when a late grade can put finishing out of reach.
+  if before is :good | :warning and shortfalls.has(:credit_limit) { return suspend(:cannot_finish) }
+  if term.attempted == 0 { return Decision { standing: before, reason: :sat_out } }
+  if shortfalls.is_empty() {
+    return Decision { standing: :good, reason: :meets_standards }
+  }
+
+  match before {
+    :good => Decision { standing: :warning, reason: :fell_short }
+    :warning => suspend(:short_after_warning)
+    :suspended => suspend(:still_short)
+    :probation(none) => suspend(:short_after_probation)
+    :probation(some(plan)) => follow_plan(plan, term)
+  }
+}
+
+fn follow_plan(plan: Plan, term: Totals) -> Decision {
+  if not plan.is_met_by(term) { return suspend(:missed_plan) }
+  if plan.terms == 1 { return suspend(:plan_ended) }
+
+  rest = Plan { ..plan, terms: plan.terms.map(terms => TermCount(terms - 1)) }
+  Decision { standing: :probation(rest), reason: :meets_plan }
+}
+
+fn suspend(reason: Reason) -> Decision { Decision { standing: :suspended, reason } }
