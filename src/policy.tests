@@ -1,4 +1,4 @@
-const usual = Policy { min_gpa: 2, min_completion: 67, program_credits: 120, credit_limit: 180 }
+import ./samples { usual }
 
 test "a student exactly on every threshold meets them" {
   expect usual.shortfalls(Totals { attempted: 100, earned: 67, graded: 70, points: 140 }) == []

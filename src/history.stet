@@ -1,0 +1,112 @@
+// Replays a student's terms, and reviews each on what was known when it ended.
+import ./policy { Policy, Standard }
+import ./records { Term }
+import ./repeats { add_up }
+import ./standing { Appeal, Reason, Standing, after_appeal, after_term }
+import ./totals { Attempt, Totals }
+import ./transcript { Transcript, course_key }
+
+pub data TermReview {
+  name: Text,
+  appeal: Appeal?,
+  during: Standing,  // This decides the term's aid.
+  term: Totals,      // The term's own courses, where a passed repeat counts as passed.
+  overall: Totals,
+  shortfalls: List<Standard>,
+  after: Standing,
+  reason: Reason,
+}
+
+pub data NothingToResolve { term: Text, course: Text }
+
+pub fn TermReview.studied(self) -> Bool { @term.attempted > 0 }
+
+pub fn standing_after(reviews: [TermReview]) -> Standing { reviews.last()?.after else :good }
+
+// Whether the review applies the rules to a student whose standing was `before`.
+pub spec fn TermReview.follows(self, before: Standing) -> Bool {
+  @during == (if @appeal is some(appeal) { after_appeal(before, appeal) } else { before })
+    and @after == after_term(@during, @term, @shortfalls).standing
+}
+
+// Whether each term starts where the one before it ended.
+pub spec fn is_history(reviews: [TermReview]) -> Bool {
+  every at in 0..reviews.size {
+    reviews[at].follows(if at == 0 { :good } else { reviews[at - 1].after })
+  }
+}
+
+pub fn replay(policy: Policy, terms: [Term]) -> List<TermReview> {
+  claim if succeeds { result.size == terms.size and is_history(result) }
+
+  var transcript = Transcript(), reviews = List<TermReview>()
+  for term in terms {
+    post(edit transcript, term)
+    reviews.push(review(policy, standing_after(reviews), term, transcript.totals(policy.repeats)))
+  }
+
+  reviews
+}
+
+fn post(edit transcript: Transcript, term: Term) {
+  for late in term.resolved {
+    if not transcript.resolve(course_key(late.course), late.grade) {
+      fail NothingToResolve { term: term.name, course: late.course }
+    }
+  }
+
+  for transfer in term.transfers {
+    transcript.add(course_key(transfer.course), Attempt { credits: transfer.credits, grade: :pass })
+  }
+
+  for taken in term.courses { transcript.add(course_key(taken.course), taken.attempt()) }
+}
+
+fn review(policy: Policy, before: Standing, term: Term, overall: Totals) -> TermReview {
+  claim result.follows(before)
+
+  // Only a course is study. Transfers and late grades aren't.
+  claim result.term.attempted == term.courses.sum(taken => taken.credits)
+  claim if result.studied() {
+    (result.after is :good) == Standard.all.all(standard => policy.meets(standard, overall))
+  }
+
+  during = if term.appeal is some(appeal) { after_appeal(before, appeal) } else { before }
+  own = add_up(term.courses.map(taken => taken.attempt()))
+  shortfalls = policy.shortfalls(overall)
+  decision = after_term(during, own, shortfalls)
+  TermReview {
+    name: term.name,
+    appeal: term.appeal,
+    during,
+    term: own,
+    overall,
+    shortfalls,
+    after: decision.standing,
+    reason: decision.reason,
+  }
+}
+
+// A student never studies two terms in a row on warning, however many terms off lie between them.
+pub proof fn no_two_warning_terms(reviews: [TermReview], first: Size, next: Size) {
+  require is_history(reviews), first < next < reviews.size
+  require reviews[first].studied() and reviews[first].during is :warning
+  require every at in first + 1..next { not reviews[at].studied() }
+
+  claim reviews[next].during is not :warning
+
+  if next > first + 1 { no_two_warning_terms(reviews, first, next - 1) }
+}
+
+// Without an approved appeal, a suspension outlasts any number of terms off.
+pub proof fn suspension_outlasts_terms_off(reviews: [TermReview], first: Size, last: Size) {
+  require is_history(reviews), first <= last < reviews.size
+  require reviews[first].after is :suspended
+  require every at in first + 1..=last {
+    not reviews[at].studied() and reviews[at].appeal is not some(:approved(_))
+  }
+
+  claim reviews[last].after is :suspended
+
+  if last > first { suspension_outlasts_terms_off(reviews, first, last - 1) }
+}

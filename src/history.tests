@@ -1,0 +1,67 @@
+import ./records { CourseResult, Resolution, Transfer }
+import ./samples { term_of, usual }
+import ./standing { Plan }
+
+fn reasons(terms: [Term], policy: Policy = usual) -> List<Reason> {
+  replay(policy, terms).map(reviewed => reviewed.reason)
+}
+
+fn into_suspension() -> List<Term> {
+  [term_of("1", [("A", :incomplete)]), term_of("2", [("B", :d)])]
+}
+
+test "a student who recovers can be warned again" {
+  terms = [term_of("1", [("A", :d)]), term_of("2", [("A", :c)]), term_of("3", [("B", :withdrawn)])]
+  expect reasons(terms, Policy { ..usual, min_completion: 50 })
+    == [:fell_short, :meets_standards, :fell_short]
+}
+
+test "a term off doesn't bring a second warning" {
+  expect reasons([term_of("1", [("A", :f)]), Term { name: "2" }, term_of("3", [("B", :f)])])
+    == [:fell_short, :sat_out, :short_after_warning]
+}
+
+test "late grades, transfers and a course with no credits don't clear a suspension" {
+  away = Term {
+    name: "3",
+    resolved: [Resolution { course: "A", grade: :a }],
+    transfers: [Transfer { course: "T", credits: 30 }],
+    courses: [CourseResult { course: "LAB", credits: 0, grade: :pass }],
+  }
+
+  reviews = replay(usual, into_suspension() + [away, term_of("4", [("C", :c)])])
+  expect reviews[2].overall == Totals { attempted: 36, earned: 36, graded: 6, points: 15 }
+  expect reviews[2].shortfalls == [] and reviews[2].after == :suspended
+
+  // A term at the student's own expense does.
+  expect not reviews[3].during.has_aid() and reviews[3].after == :good
+}
+
+test "a passed repeat counts for the plan, though it earns nothing more" {
+  plan = Plan { min_gpa: 3, min_completion: 100, min_credits: 3 }
+  retake = Term { ..term_of("3", [("B", :b)]), appeal: :approved(plan) }
+  reviews = replay(usual, into_suspension() + [retake])
+  expect reviews[2].during == :probation(plan) and reviews[2].after == :probation(plan)
+  expect reviews[2].overall.earned == 3
+}
+
+test "an appeal that's approved in a term off waits for the student's return" {
+  terms = [Term { name: "3", appeal: :approved(none) }, term_of("4", [("C", :f)])]
+  expect reasons(into_suspension() + terms)[2..] == [:sat_out, :short_after_probation]
+}
+
+test "an incomplete that becomes an F can make finishing impossible" {
+  tight = Policy { min_gpa: 0, min_completion: 0, program_credits: 6, credit_limit: 8 }
+  lapsed = Term { name: "2", resolved: [Resolution { course: "A", grade: :f }] }
+  expect reasons([term_of("1", [("A", :incomplete)]), lapsed], tight)
+    == [:meets_standards, :cannot_finish]
+}
+
+test "a late grade needs an incomplete from an earlier term" {
+  term = Term {
+    ..term_of("1", [("A", :incomplete)]),
+    resolved: [Resolution { course: "A", grade: :b }],
+  }
+
+  expect replay(usual, [term]) fails NothingToResolve { term: "1", course: "A" }
+}

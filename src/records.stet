@@ -1,0 +1,31 @@
+// What the aid office has on file for a student.
+import ./grades { Grade }
+import ./standing { Appeal }
+import ./totals { Attempt }
+import ./units { GivenCredits }
+
+pub type Name = Text where not it.is_blank(), "can't be blank"
+pub type FinalGrade = Grade where it is not :incomplete, "must be a final grade"
+
+pub data CourseResult { course: Name, credits: GivenCredits, grade: Grade }
+pub data Transfer { course: Name, credits: GivenCredits }
+
+// The final grade for an incomplete from an earlier term.
+pub data Resolution { course: Name, grade: FinalGrade }
+
+pub data Term {
+  name: Name,
+  appeal: Appeal? = none,  // It was decided before the term, and applies to it.
+  resolved: List<Resolution> = [],
+  transfers: List<Transfer> = [],
+  courses: List<CourseResult> = [],
+}
+
+pub data Student {
+  id: Name,
+  terms: List<Term>,  // The oldest is first.
+} where are_distinct(terms.map(term => term.name)), "has two terms with the same name"
+
+pub fn CourseResult.attempt(self) -> Attempt { Attempt { credits: @credits, grade: @grade } }
+
+pub fn are_distinct(names: [Name]) -> Bool { Set.of(names).size == names.size }
