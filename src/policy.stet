@@ -1,7 +1,7 @@
 // The aid office's standards, and whether a student's totals meet them.
 import ./repeats { RepeatRule }
 import ./totals { Totals }
-import ./units { Credits, GivenCredits, Gpa, Percent }
+import ./units { Credits, GivenCredits, Gpa, Load, Percent }
 
 pub data Policy {
   min_gpa: Gpa,
@@ -9,6 +9,7 @@ pub data Policy {
   program_credits: GivenCredits,  // What a student has to earn to finish.
   credit_limit: GivenCredits,     // The ceiling on attempted credits.
   repeats: RepeatRule = :latest,
+  usual_load: Load = 12,  // For a student whose next load isn't known.
 } where program_credits <= credit_limit, "credit_limit can't be less than program_credits"
 
 pub type Standard = gpa | completion | credit_limit
@@ -33,6 +34,11 @@ pub fn Policy.credits_to_go(self, totals: Totals) -> Credits {
   max(@program_credits - totals.earned - totals.pending, 0)
 }
 
+// How many more credits can be attempted without being earned, and still leave room to finish.
+pub fn Policy.spare_credits(self, totals: Totals) -> Credits {
+  @credit_limit - totals.attempted - @credits_to_go(totals)
+}
+
 // Whether passing every open incomplete and `more` new credits would finish within the limit.
 spec fn Policy.finishes_with(self, totals: Totals, more: Credits) -> Bool {
   more >= 0
@@ -43,7 +49,6 @@ spec fn Policy.finishes_with(self, totals: Totals, more: Credits) -> Bool {
 pub fn Policy.can_finish(self, totals: Totals) -> Bool {
   claim result == any more: Credits { @finishes_with(totals, more) }
 
-  to_go = @credits_to_go(totals)
-  prove @finishes_with(totals, to_go) == (totals.attempted + to_go <= @credit_limit)
-  totals.attempted + to_go <= @credit_limit
+  prove @finishes_with(totals, @credits_to_go(totals)) == (@spare_credits(totals) >= 0)
+  @spare_credits(totals) >= 0
 }

@@ -2,7 +2,7 @@
 import ./grades { Grade }
 import ./standing { Appeal }
 import ./totals { Attempt }
-import ./units { GivenCredits }
+import ./units { GivenCredits, Load }
 
 pub type Name = Text where not it.is_blank(), "can't be blank"
 pub type FinalGrade = Grade where it is not :incomplete, "must be a final grade"
@@ -24,6 +24,7 @@ pub data Term {
 pub data Student {
   id: Name,
   terms: List<Term>,  // The oldest is first.
+  next_load: Load? = none,
 } where are_distinct(terms.map(term => term.name)), "has two terms with the same name"
 
 pub fn CourseResult.attempt(self) -> Attempt { Attempt { credits: @credits, grade: @grade } }

@@ -7,6 +7,9 @@ pub type Credits = Decimal(2)
 // arithmetic far from overflow, and leaves room for programs that count clock hours.
 pub type GivenCredits = Credits where 0 <= it <= 10_000
 
+// The credits that a student takes in one term.
+pub type Load = GivenCredits where it > 0
+
 // Credits multiplied by the values of their grades.
 pub type GradePoints = Decimal(4)
 

@@ -1,0 +1,58 @@
+// The results that a student needs next term to meet the standards. They assume new courses with
+// letter grades, and that open incompletes stay open.
+import ./policy { Policy }
+import ./totals { Totals }
+import ./units { Credits, Gpa, Load, grade_points }
+
+// A result is none if it's out of reach on this load.
+pub data Needs { load: Load, term_gpa: Gpa?, credits_to_pass: Credits? }
+
+pub fn next_term(policy: Policy, totals: Totals, planned: Load?) -> Needs {
+  load = planned else default_load(policy, totals)
+  Needs {
+    load,
+    term_gpa: gpa_needed(policy, totals, load),
+    credits_to_pass: credits_needed(policy, totals, load),
+  }
+}
+
+// Close to the limit, a full load would break it whatever the results were.
+fn default_load(policy: Policy, totals: Totals) -> Load {
+  room = policy.credit_limit - totals.attempted
+  if 0 < room < policy.usual_load { room } else { policy.usual_load }
+}
+
+fn gpa_needed(policy: Policy, totals: Totals, load: Load) -> Gpa? {
+  // A term GPA is enough just when it's at least the result.
+  claim every gpa: Gpa {
+    (result is some(needed) and gpa >= needed)
+      == policy.meets(:gpa, totals.plus(Totals { graded: load, points: grade_points(load, gpa) }))
+  }
+
+  missing = grade_points(totals.graded + load, policy.min_gpa) - totals.points
+  hundredths = max(missing.units, 0).ceil_div(load.units)
+  if hundredths <= 400 { Gpa.units(hundredths) } else { none }
+}
+
+fn credits_needed(policy: Policy, totals: Totals, load: Load) -> Credits? {
+  // A number of passed credits is enough for both standards just when it's at least the result.
+  claim every term: Totals {
+    if term.attempted == load and term.pending == 0 {
+      (result is some(needed) and term.earned >= needed)
+        == (policy.meets(:completion, totals.plus(term))
+          and policy.meets(:credit_limit, totals.plus(term)))
+    }
+  }
+
+  claim if result is some(needed) { 0 <= needed <= load }
+
+  attempted = totals.attempted + load
+  room = policy.credit_limit - attempted
+  if room < 0 { return none }
+
+  for_completion =
+    Credits.units((attempted.units * policy.min_completion.units).ceil_div(10_000)) - totals.earned
+  for_limit = policy.credits_to_go(totals) - room
+  least = max(max(for_completion, for_limit), 0)
+  if least <= load { least } else { none }
+}
