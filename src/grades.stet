@@ -21,3 +21,13 @@ pub table Grade | symbol: Str | value: Gpa? | is_passing: Bool {
   withdrawn     | "W"         | none        | false
   incomplete    | "I"         | none        | false
 }
+
+pub Grade is Shown {
+  fn text(self) -> Text { @symbol }
+}
+
+pub Grade is FromText {
+  misfit = "must be a grade from A+ to D-, or F, P, NP, W or I"
+
+  fn read(text: Str) -> Grade? { Grade.all.first_where(grade => grade.symbol == text) }
+}

@@ -18,6 +18,23 @@ pub type Standing = good | warning | suspended | probation(Plan?)
 // The office's decision on an appeal.
 pub type Appeal = approved(Plan?) | denied
 
+// How an appeal is written in a file.
+pub data AppealForm { approved: Bool, plan: Plan? }
+  where approved or plan is none, "can't have a plan unless it's approved"
+
+pub Appeal is StandIn {
+  fn stand_in(self) -> AppealForm {
+    match self {
+      :approved(plan) => AppealForm { approved: true, plan }
+      :denied => AppealForm { approved: false, plan: none }
+    }
+  }
+
+  fn from_stand_in(take form: AppealForm) -> Appeal? {
+    if form.approved { :approved(form.plan) } else { :denied }
+  }
+}
+
 // Why a term ended with the standing that it did.
 pub type Reason =
   | meets_standards

@@ -1,0 +1,68 @@
+import ./records { Resolution, Term, Transfer }
+import ./samples { term_of, usual }
+import ./standing { Plan }
+
+const sample = `{"policy": {"min_gpa": 2.0, "min_completion": 67,`
+  + `"program_credits": 120, "credit_limit": 180, "repeats": "highest"}, "students": [`
+  + `{"id": "ann", "next_load": 7.5, "terms": [`
+  + `{"name": "one", "appeal": {"approved": false},`
+  + `"courses": [{"course": "A", "credits": 3, "grade": "I"}]},`
+  + `{"name": "two", "resolved": [{"course": "A", "grade": "B-"}],`
+  + `"transfers": [{"course": "T", "credits": 2.67}],`
+  + `"appeal": {"approved": true, "plan": {"min_gpa": 2.5, "min_completion": 75, "terms": 2}}}]},`
+  + `{"id": "bo", "terms": []}]}`
+
+// The message for the sample with one piece replaced.
+fn refusal(piece: Str, replacement: Str) -> Text {
+  _ = parse(sample.replace(piece, replacement)) catch e { return "{e}" }
+  "accepted"
+}
+
+test "every part of a record is read" {
+  first = Term { ..term_of("one", [("A", :incomplete)]), appeal: :denied }
+  second = Term {
+    name: "two",
+    appeal: :approved(Plan { min_gpa: 2.5, min_completion: 75, terms: 2 }),
+    resolved: [Resolution { course: "A", grade: :b_minus }],
+    transfers: [Transfer { course: "T", credits: 2.67 }],
+  }
+
+  expect parse(sample) == Cohort {
+    policy: Policy { ..usual, repeats: :highest },
+    students: [
+      Student { id: "ann", terms: [first, second], next_load: 7.5 },
+      Student { id: "bo", terms: [] },
+    ],
+  }
+}
+
+test "a number that's out of range is refused, and never rounded" {
+  expect refusal("2.0", "4.5") == `"policy.min_gpa": must be 0 to 4`
+  expect refusal("67,", "66.667,").ends_with("must have at most 2 digits after the point")
+  expect refusal(": 3,", ": -3,").ends_with(`courses[0].credits": must be 0 to 10000`)
+  expect refusal(": 3,", ": 1e30,").ends_with(`courses[0].credits": is out of range`)
+  expect refusal("7.5", "0") == `"students[0].next_load": must be more than 0`
+  expect refusal(`"terms": 2`, `"terms": 0`).ends_with(`plan.terms": must be at least 1`)
+}
+
+test "a record that contradicts itself is refused" {
+  expect refusal("180", "119") == `"policy": credit_limit can't be less than program_credits`
+  expect refusal("two", "one") == `"students[0]": has two terms with the same name`
+  expect refusal("bo", "ann") == `"students": has two students with the same id`
+  expect refusal("true", "false").ends_with("can't have a plan unless it's approved")
+  expect refusal("B-", "I").ends_with("must be a final grade")
+}
+
+test "an unknown grade or field, or a blank name, is refused" {
+  expect refusal("B-", "E").ends_with("must be a grade from A+ to D-, or F, P, NP, W or I")
+  expect refusal("appeal", "apeal").contains("apeal isn't allowed here")
+  expect refusal("ann", " ") == `"students[0].id": can't be blank`
+}
+
+test "a damaged file is read or refused, and never crashes" (position: u16, new_byte: u8?) {
+  var source = copy sample.bytes
+  at = Int(position) % source.size
+  if new_byte is some(byte) { source[at] = byte } else { source.truncate(at) }
+  _ = parse(source) catch _ { return }
+  expect new_byte is not none
+}
