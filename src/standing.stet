@@ -13,6 +13,8 @@ pub data Plan {
   terms: TermCount? = none,  // How many more terms of study it covers. With none, it has no end.
 }
 
+pub type PlanTarget = gpa | completion | credits
+
 pub type Standing = good | warning | suspended | probation(Plan?)
 
 // The office's decision on an appeal.
@@ -52,10 +54,20 @@ pub data Decision { standing: Standing, reason: Reason }
 
 pub fn Standing.has_aid(self) -> Bool { self is not :suspended }
 
-pub fn Plan.is_met_by(self, term: Totals) -> Bool {
+fn Plan.is_met_by(self, term: Totals) -> Bool {
   term.meets_gpa(@min_gpa)
     and term.meets_completion(@min_completion)
     and term.earned >= @min_credits
+}
+
+pub fn Plan.missed_targets(self, term: Totals) -> List<PlanTarget> {
+  claim result.is_empty() == @is_met_by(term)
+
+  var missed = List<PlanTarget>()
+  if not term.meets_gpa(@min_gpa) { missed.push(:gpa) }
+  if not term.meets_completion(@min_completion) { missed.push(:completion) }
+  if term.earned < @min_credits { missed.push(:credits) }
+  missed
 }
 
 pub fn after_appeal(before: Standing, appeal: Appeal) -> Standing {

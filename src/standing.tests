@@ -65,3 +65,10 @@ test "an appeal that's denied or not needed changes nothing" {
   expect after_appeal(:good, :approved(plan)) == :good
   expect after_appeal(:warning, :approved(plan)) == :warning
 }
+
+test "each missed target is named" {
+  expect plan.missed_targets(on_target) == []
+  expect plan.missed_targets(Totals { ..on_target, points: 29.9 }) == [:gpa]
+  expect plan.missed_targets(Totals { ..on_target, attempted: 12.5 }) == [:completion]
+  expect plan.missed_targets(Totals { attempted: 8, earned: 8 }) == [:credits]
+}

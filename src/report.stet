@@ -1,0 +1,161 @@
+// Writes an assessment for a person to read.
+import printf { replace_control_chars }
+import unicode
+import ./history { TermReview }
+import ./needs { Needs }
+import ./policy { Policy, Standard }
+import ./progress { Assessment }
+import ./standing { Appeal, Plan, PlanTarget, Reason, Standing }
+import ./totals { Totals }
+import ./units { Credits, Gpa, Percent }
+
+pub fn render(policy: Policy, assessment: Assessment) -> Text {
+  standing = assessment.standing
+  eligibility = if standing.has_aid() { "eligible" } else { "not eligible" }
+  heading = "{replace_control_chars(assessment.id)}: {standing_name(standing)}, {eligibility} for aid next term"
+
+  var sections = List<Text>()
+  if not assessment.terms.is_empty() {
+    sections.push(term_table(assessment.terms))
+    sections.push(assessment.terms.map(review => explanation(policy, review)).join("\n"))
+  }
+
+  sections.push(outlook(policy, assessment))
+  "{heading}\n" + sections.map(section => indented(section.lines())).join("\n")
+}
+
+fn term_table(reviews: [TermReview]) -> Text {
+  var rows: List<List<Text>> = [
+    ["Term", "Appeal", "Aid", "Attempted", "Earned", "GPA", "Completion", "Ended in"],
+  ]
+  for review in reviews {
+    overall = review.overall
+    rows.push([
+      review.name,
+      appeal_name(review.appeal),
+      if review.during.has_aid() { "yes" } else { "no" },
+      credits(overall.attempted),
+      credits(overall.earned),
+      overall.gpa()?.text() else "-",
+      overall.completion().map(rate => percent(rate)) else "-",
+      standing_name(review.after),
+    ])
+  }
+
+  unicode.format_table(rows, [:left, :left, :left, :right, :right, :right, :right])
+}
+
+// The reason for the term's standing, and then a line for each figure that fell short.
+fn explanation(policy: Policy, review: TermReview) -> Text {
+  var lines: List<Text> = ["{replace_control_chars(review.name)}: {reason_text(review.reason)}"]
+  if review.reason is :missed_plan and review.during is :probation(some(plan)) {
+    for target in plan.missed_targets(review.term) {
+      lines.push(missed_target(plan, target, review.term))
+    }
+  }
+
+  for standard in review.shortfalls { lines.push(shortfall(policy, standard, review.overall)) }
+  lines.join("\n  ")
+}
+
+fn shortfall(policy: Policy, standard: Standard, overall: Totals) -> Text {
+  match standard {
+    :gpa => low_gpa(overall, policy.min_gpa)
+    :completion => low_completion(overall, policy.min_completion)
+    :credit_limit => {
+      fewest = credits(overall.attempted + policy.credits_to_go(overall))
+      "finishing takes at least {fewest} attempted credits, and the limit is {credits(policy.credit_limit)}"
+    }
+  }
+}
+
+fn missed_target(plan: Plan, target: PlanTarget, term: Totals) -> Text {
+  match target {
+    :gpa => "term {low_gpa(term, plan.min_gpa)}"
+    :completion => "term {low_completion(term, plan.min_completion)}"
+    :credits => "passed {credits(term.earned)} of the plan's {credits(plan.min_credits)} credits"
+  }
+}
+
+fn low_gpa(totals: Totals, minimum: Gpa) -> Text {
+  gpa = totals.gpa() else panic("only a GPA that exists can fall short")
+  "GPA {gpa} is below {minimum}"
+}
+
+fn low_completion(totals: Totals, minimum: Percent) -> Text {
+  rate = totals.completion() else panic("only a rate that exists can fall short")
+  "completion {percent(rate)} is below {percent(minimum)}"
+}
+
+fn outlook(policy: Policy, assessment: Assessment) -> Text {
+  limit = credits(policy.credit_limit)
+  margin = if assessment.spare_credits >= 0 {
+    "with {credits(assessment.spare_credits)} to spare under the limit of {limit}"
+  } else {
+    "and finishing within the limit of {limit} is impossible"
+  }
+
+  var text = "Credits to go: {credits(assessment.credits_to_go)}, {margin}\n"
+  if assessment.standing is :probation(some(plan)) { text.add(plan_targets(plan)) }
+  text + needed_results(assessment.next_term)
+}
+
+fn plan_targets(plan: Plan) -> Text {
+  heading = match plan.terms {
+    none => "To meet the plan next term"
+    some(1) => "To meet the plan in its last term, after which aid depends on the standards"
+    some(terms) => "To meet the plan in each of the next {terms} terms"
+  }
+
+  "{heading}:\n"
+    + indented([
+      "Term GPA: at least {plan.min_gpa}",
+      "Term completion: at least {percent(plan.min_completion)}",
+    ])
+    + if plan.min_credits > 0 {
+      "  Credits to pass: at least {credits(plan.min_credits)}\n"
+    } else {
+      ""
+    }
+}
+
+fn needed_results(needs: Needs) -> Text {
+  "To meet the standards next term, on a load of {credits(needs.load)} new credits:\n" + indented([
+    "Term GPA: {at_least(needs.term_gpa?.text())}",
+    "Credits to pass: {at_least(needs.credits_to_pass.map(amount => credits(amount)))}",
+  ])
+}
+
+fn at_least(figure: Text?) -> Text {
+  if figure is some(text) { "at least {text}" } else { "out of reach on this load" }
+}
+
+table standing_name(standing: Standing) -> Str {
+  :good         => "good standing"
+  :warning      => "warning"
+  :suspended    => "suspension"
+  :probation(_) => "probation"
+}
+
+table appeal_name(appeal: Appeal?) -> Str {
+  none               => "-"
+  some(:approved(_)) => "approved"
+  some(:denied)      => "denied"
+}
+
+table reason_text(reason: Reason) -> Str {
+  :meets_standards       => "met the standards"
+  :fell_short            => "fell short of the standards"
+  :cannot_finish         => "can no longer finish within the credit limit"
+  :short_after_warning   => "still short after a term on warning"
+  :short_after_probation => "still short after a term on probation with no plan"
+  :still_short           => "still short while suspended"
+  :meets_plan            => "met the plan, though still short of the standards"
+  :missed_plan           => "missed the plan"
+  :plan_ended            => "met the plan, but it ended short of the standards"
+  :sat_out               => "sat out, so the standing carries over"
+}
+
+fn credits(amount: Credits) -> Text { amount.text().without_trailing_zeros() }
+fn percent(rate: Percent) -> Text { "{rate.text().without_trailing_zeros()}%" }
+fn indented(lines: [Str]) -> Text { lines.map(line => "  {line}\n").join("") }

@@ -1,0 +1,76 @@
+import ./progress { assess }
+import ./records { Student, Term }
+import ./samples { term_of, usual }
+
+const plan = Plan { min_gpa: 2.5, min_completion: 75, min_credits: 6, terms: 3 }
+
+fn report_on(terms: [Term], policy: Policy = usual) -> Text {
+  render(policy, assess(policy, Student { id: "ann", terms }))
+}
+
+// Two failed terms, and then `third` under the plan.
+fn on_plan(approved: Plan, third: Term) -> List<Term> {
+  [
+    term_of("1", [("A", :withdrawn)]),
+    term_of("2", [("B", :f)]),
+    Term { ..third, appeal: :approved(approved) },
+  ]
+}
+
+test "the report gives the standing, the reasons and the results needed" {
+  expect report_on(on_plan(plan, term_of("3", [("A", :b), ("B", :c)]))) == """
+    ann: probation, eligible for aid next term
+      Term  Appeal    Aid  Attempted  Earned   GPA  Completion  Ended in
+      1     -         yes          3       0     -          0%  warning
+      2     -         yes          6       0  0.00          0%  suspension
+      3     approved  yes         12       6  2.50         50%  probation
+
+      1: fell short of the standards
+        completion 0% is below 67%
+      2: still short after a term on warning
+        GPA 0.00 is below 2.00
+        completion 0% is below 67%
+      3: met the plan, though still short of the standards
+        completion 50% is below 67%
+
+      Credits to go: 114, with 54 to spare under the limit of 180
+      To meet the plan in each of the next 2 terms:
+        Term GPA: at least 2.50
+        Term completion: at least 75%
+        Credits to pass: at least 6
+      To meet the standards next term, on a load of 12 new credits:
+        Term GPA: at least 1.75
+        Credits to pass: at least 10.08
+
+    """
+}
+
+test "a missed plan's targets are given with the term's own figures" {
+  lines = report_on(on_plan(plan, term_of("3", [("C", :c), ("D", :withdrawn)]))).lines()
+  expect lines[0] == "ann: suspension, not eligible for aid next term"
+  expect lines[11..15] == [
+    "  3: missed the plan",
+    "    term GPA 2.00 is below 2.50",
+    "    term completion 50% is below 75%",
+    "    passed 3 of the plan's 6 credits",
+  ]
+}
+
+test "a student is told when the plan is about to end" {
+  report = report_on(on_plan(Plan { ..plan, terms: 2 }, term_of("3", [("A", :b), ("B", :c)])))
+  expect report.contains("in its last term, after which aid depends on the standards")
+}
+
+test "the report says when finishing is impossible" {
+  report = report_on([term_of("1", [("A", :f)])], Policy { ..usual, credit_limit: 122 })
+  expect report.contains("finishing takes at least 123 attempted credits, and the limit is 122")
+  expect report.contains("finishing within the limit of 122 is impossible")
+  expect report.contains("Credits to pass: out of reach on this load")
+}
+
+test "a name can't forge a line of the report" {
+  student = Student { id: "ann\nbo", terms: [Term { name: "1\nbo" }] }
+  expect not render(usual, assess(usual, student))
+    .lines()
+    .any(line => line.trim().starts_with("bo"))
+}
