@@ -19,6 +19,12 @@ pub data TermReview {
 
 pub data NothingToResolve { term: Text, course: Text }
 
+pub NothingToResolve is Shown {
+  fn text(self) -> LogLine {
+    "term {@term} resolves {@course}, which has no open incomplete"
+  }
+}
+
 pub fn TermReview.studied(self) -> Bool { @term.attempted > 0 }
 
 pub fn standing_after(reviews: [TermReview]) -> Standing { reviews.last()?.after else :good }
