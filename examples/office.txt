@@ -30,7 +30,7 @@ bo: suspension, not eligible for aid next term
   Term       Appeal  Aid  Attempted  Earned  GPA  Completion  Ended in
   Fall 2026  -       yes         16       0    -          0%  suspension
 
-  Fall 2026: can no longer finish within the credit limit
+  Fall 2026: can't stay within the credit limit
     completion 0% is below 67%
     finishing takes at least 46 attempted credits, and the limit is 45
 

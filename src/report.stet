@@ -12,7 +12,8 @@ import ./units { Credits, Gpa, Percent }
 pub fn render(policy: Policy, assessment: Assessment) -> Text {
   standing = assessment.standing
   eligibility = if standing.has_aid() { "eligible" } else { "not eligible" }
-  heading = "{replace_control_chars(assessment.id)}: {standing_name(standing)}, {eligibility} for aid next term"
+  id = replace_control_chars(assessment.id)
+  heading = "{id}: {standing_name(standing)}, {eligibility} for aid next term"
 
   var sections = List<Text>()
   if not assessment.terms.is_empty() {
@@ -21,7 +22,8 @@ pub fn render(policy: Policy, assessment: Assessment) -> Text {
   }
 
   sections.push(outlook(policy, assessment))
-  "{heading}\n" + sections.map(section => indented(section.lines())).join("\n")
+  "{heading}\n"
+    + sections.map(section => indented(section.lines().map(line => Text(line)))).join("\n")
 }
 
 fn term_table(reviews: [TermReview]) -> Text {
@@ -62,11 +64,15 @@ fn shortfall(policy: Policy, standard: Standard, overall: Totals) -> Text {
   match standard {
     :gpa => low_gpa(overall, policy.min_gpa)
     :completion => low_completion(overall, policy.min_completion)
-    :credit_limit => {
-      fewest = credits(overall.attempted + policy.credits_to_go(overall))
-      "finishing takes at least {fewest} attempted credits, and the limit is {credits(policy.credit_limit)}"
-    }
+    :credit_limit =>
+      "{credits_used(policy, overall)}, and the limit is {credits(policy.credit_limit)}"
   }
+}
+
+fn credits_used(policy: Policy, overall: Totals) -> Text {
+  to_go = policy.credits_to_go(overall)
+  if to_go == 0 { return "{credits(overall.attempted)} credits were attempted" }
+  "finishing takes at least {credits(overall.attempted + to_go)} attempted credits"
 }
 
 fn missed_target(plan: Plan, target: PlanTarget, term: Totals) -> Text {
@@ -91,6 +97,8 @@ fn outlook(policy: Policy, assessment: Assessment) -> Text {
   limit = credits(policy.credit_limit)
   margin = if assessment.spare_credits >= 0 {
     "with {credits(assessment.spare_credits)} to spare under the limit of {limit}"
+  } else if assessment.credits_to_go == 0 {
+    "but the limit of {limit} has been exceeded"
   } else {
     "and finishing within the limit of {limit} is impossible"
   }
@@ -107,16 +115,15 @@ fn plan_targets(plan: Plan) -> Text {
     some(terms) => "To meet the plan in each of the next {terms} terms"
   }
 
-  "{heading}:\n"
-    + indented([
-      "Term GPA: at least {plan.min_gpa}",
-      "Term completion: at least {percent(plan.min_completion)}",
-    ])
-    + if plan.min_credits > 0 {
-      "  Credits to pass: at least {credits(plan.min_credits)}\n"
-    } else {
-      ""
-    }
+  var targets: List<Text> = [
+    "Term GPA: at least {plan.min_gpa}",
+    "Term completion: at least {percent(plan.min_completion)}",
+  ]
+  if plan.min_credits > 0 {
+    targets.push("Credits to pass: at least {credits(plan.min_credits)}")
+  }
+
+  "{heading}:\n" + indented(targets)
 }
 
 fn needed_results(needs: Needs) -> Text {
@@ -146,7 +153,7 @@ table appeal_name(appeal: Appeal?) -> Str {
 table reason_text(reason: Reason) -> Str {
   :meets_standards       => "met the standards"
   :fell_short            => "fell short of the standards"
-  :cannot_finish         => "can no longer finish within the credit limit"
+  :cannot_finish         => "can't stay within the credit limit"
   :short_after_warning   => "still short after a term on warning"
   :short_after_probation => "still short after a term on probation with no plan"
   :still_short           => "still short while suspended"
@@ -158,4 +165,4 @@ table reason_text(reason: Reason) -> Str {
 
 fn credits(amount: Credits) -> Text { amount.text().without_trailing_zeros() }
 fn percent(rate: Percent) -> Text { "{rate.text().without_trailing_zeros()}%" }
-fn indented(lines: [Str]) -> Text { lines.map(line => "  {line}\n").join("") }
+fn indented(lines: [Text]) -> Text { lines.map(line => "  {line}\n").join("") }

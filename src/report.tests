@@ -68,6 +68,14 @@ test "the report says when finishing is impossible" {
   expect report.contains("Credits to pass: out of reach on this load")
 }
 
+test "a student who earned every credit and went on past the limit isn't told they can't finish" {
+  terms = [term_of("1", [("A", :a)]), term_of("2", [("B", :a)])]
+  report = report_on(terms, Policy { ..usual, program_credits: 3, credit_limit: 5 })
+  expect report.contains("6 credits were attempted, and the limit is 5")
+  expect report.contains("Credits to go: 0, but the limit of 5 has been exceeded")
+  expect not report.contains("finish")
+}
+
 test "a name can't forge a line of the report" {
   student = Student { id: "ann\nbo", terms: [Term { name: "1\nbo" }] }
   expect not render(usual, assess(usual, student))
