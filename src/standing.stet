@@ -70,6 +70,11 @@ pub fn Plan.missed_targets(self, term: Totals) -> List<PlanTarget> {
   missed
 }
 
+spec fn Plan.is_rest_of(self, plan: Plan) -> Bool {
+  terms = plan.terms else return self == plan
+  @terms is some(left) and left == terms - 1 and self == Plan { ..plan, terms: left }
+}
+
 pub fn after_appeal(before: Standing, appeal: Appeal) -> Standing {
   // An appeal leads nowhere but to probation, and a suspension is lifted just when it's approved.
   claim result == before or result is :probation(_)
@@ -90,11 +95,20 @@ pub fn after_term(before: Standing, term: Totals, shortfalls: [Standard]) -> Dec
   claim if studied and result.standing is :warning { before is :good }
   claim if not studied and before is :suspended { result.standing is :suspended }
 
-  // Meeting a plan keeps aid for every term that the plan covers, and a term off uses up none.
+  // Nobody who can still finish loses aid without a warning.
+  claim if before is :good and not shortfalls.has(:credit_limit) { result.standing.has_aid() }
+
+  // Meeting a plan keeps aid for every term that the plan covers.
   claim if before is :probation(some(plan)) and plan.is_met_by(term) and plan.terms != 1 {
     result.standing.has_aid()
   }
 
+  // A plan that goes on keeps its targets, and a term of study uses up exactly one of its terms.
+  claim if studied and before is :probation(some(plan)) and result.standing is :probation(next) {
+    next is some(rest) and rest.is_rest_of(plan)
+  }
+
+  // A term off uses up none of a probation.
   claim if not studied and before is :probation(_) { result.standing == before }
 
   // Only an appeal starts probation, or keeps aid for a student who can't finish within the limit.
