@@ -14,3 +14,20 @@
 5. A student who ends a term of study meeting every standard is in good standing, and nobody else who studied that term is.
 6. A student is told that finishing within the credit limit is impossible as soon as it is, and never before.
 7. A student who gets the results that the report asks for meets the standards, and it asks for no more than that takes.
+
+## Other rules
+- A term with no credits of its own courses is a term off. A term of withdrawals is a term of study.
+- A term off leaves the standing alone, except that a student in good standing or on warning is suspended if a late grade or a transfer means that the limit can't be kept.
+- A late grade counts from the term that posts it, and earlier standings aren't rewritten. It goes to the course's oldest open incomplete. Incompletes never lapse by themselves.
+- An approved appeal with a plan replaces the plan of a student on probation. Otherwise, an appeal matters only to a suspended student.
+- A passed repeat counts toward a plan's targets, even if its credits were already earned.
+- Thresholds are compared exactly, and figures are shown rounded down. Two thirds meets 66.66 but not 66.67.
+- With no letter grades, there's no GPA to fall short with, overall or in a plan's term.
+- A is 4, and + or - is 0.3, but A+ is also 4. D- is the lowest pass.
+- Only a letter grade replaces another in the GPA. Under `highest`, a tie goes to the later attempt. Failing a repeat never takes back earned credits.
+- A course whose credits differ between attempts earns its largest pass.
+- Course names match whatever their case and spacing, and a transfer of the same name is a repeat. A course that may earn credit again, such as an ensemble, needs a new name each time.
+- Next term's needs assume new courses with letter grades, and that incompletes stay open. To see what a repeat would do, replay it as another term.
+- With no `next_load`, the needs are for `usual_load`, or for the room left under the limit if there's some and it's less.
+- Earning all of the program's credits doesn't end aid by itself.
+- Numbers have at most two decimal places, and a number of credits is from 0 to 10,000. Two students with one id, or two of a student's terms with one name, are refused.
