@@ -61,4 +61,4 @@ These hold for calls that return. Overflow is checked at run time, and would tak
 
 ## What's only tested
 
-The proofs about standings and needs start from a student's totals. These are only tested: posting each term's courses, transfers, late grades and appeal; matching course names; the grades' values and which are in the GPA; how much incompletes may still earn; the comparisons with thresholds and plan targets; the reason given for a standing; choosing next term's load; and reading the JSON and writing the report. Besides examples, the totals and standings of 3,000 random students are compared with an independent model, and the built command is run on 20,000 students.
+The proofs about standings and needs start from a student's totals. These are only tested: posting each term's courses, transfers, late grades and appeal; what a later appeal does to a plan; matching course names; the grades' values and which are in the GPA; how much incompletes may still earn; the comparisons with thresholds and plan targets; the reason given for a standing; choosing next term's load; and reading the JSON and writing the report. Besides examples, the totals and standings of 3,000 random students are compared with an independent model, and the built command is run on 20,000 students.
