@@ -1,26 +1,51 @@
 // Compares the library with a slow model in whole numbers, which calls none of its code.
 import random { Rng }
 import ./grades { Grade }
-import ./policy { Policy }
+import ./history { TermReview }
+import ./policy { Policy, Standard }
 import ./progress { assess }
 import ./records { CourseResult, Resolution, Student, Term, Transfer }
 import ./repeats { RepeatRule }
 import ./standing { Appeal, Plan, Reason, Standing }
 import ./totals { Totals }
-import ./units { Credits, Gpa, GradePoints, Percent }
+import ./units { Credits, Gpa, GradePoints, Load, Percent }
 
-data Row { course: Text, credits: Int, grade: Grade }
+data Row { course: Int, credits: Int, grade: Grade }
 
 // Credits are in hundredths, and points in ten-thousandths.
 data Tally { attempted: Int, earned: Int, earnable: Int, graded: Int, points: Int }
 
-const letters: List<Grade> = [:f, :d, :c, :b, :a]  // Each is worth its position.
-const passes: List<Grade> = [:d, :c, :b, :a, :pass]
-const final_grades: List<Grade> = [:f, :d, :c, :b, :a, :pass, :no_pass, :withdrawn]
+// The letter grades from worst to best, and what each is worth in hundredths.
+const letters: List<Grade> = [
+  :f,
+  :d_minus,
+  :d,
+  :d_plus,
+  :c_minus,
+  :c,
+  :c_plus,
+  :b_minus,
+  :b,
+  :b_plus,
+  :a_minus,
+  :a,
+  :a_plus,
+]
+
+const letter_values = [0, 70, 100, 130, 170, 200, 230, 270, 300, 330, 370, 400, 400]
+const passes: List<Grade> = letters[1..] + [Grade.pass]
+const final_grades: List<Grade> = letters + [:pass, :no_pass, :withdrawn]
+
+fn value_of(grade: Grade) -> Int? { letter_values[try letters.find(grade)] }
+
+// However a drawn course is spelled, its name ends with its one-digit number.
+fn number_of(course: Str) -> Int {
+  course.last_bytes(1).to_int() else panic("every drawn course has a number")
+}
 
 // The credits for rows with these grades, where each row adds only what its course still lacks.
 fn once(rows: [Row], grades: [Grade]) -> Int {
-  var held = Map<Text, Int>()
+  var held = Map<Int, Int>()
   for row in rows {
     if grades.has(row.grade) {
       held[row.course] = max(held.get(row.course) else 0, row.credits)
@@ -33,7 +58,7 @@ fn once(rows: [Row], grades: [Grade]) -> Int {
 fn is_replaced(rows: [Row], at: Int, value: Int, rule: RepeatRule) -> Bool {
   for other, row in rows {
     if row.course != rows[at].course { continue }
-    rival = letters.find(row.grade) else continue
+    rival = value_of(row.grade) else continue
     if rule is :latest and other > at { return true }
     if rule is :highest and (rival, other) > (value, at) { return true }
   }
@@ -44,10 +69,10 @@ fn is_replaced(rows: [Row], at: Int, value: Int, rule: RepeatRule) -> Bool {
 fn tally(rows: [Row], rule: RepeatRule) -> Tally {
   var graded = 0, points = 0
   for at, row in rows {
-    value = letters.find(row.grade) else continue
+    value = value_of(row.grade) else continue
     if is_replaced(rows, at, value, rule) { continue }
     graded += row.credits
-    points += row.credits * value * 100
+    points += row.credits * value
   }
 
   Tally {
@@ -74,52 +99,125 @@ fn Model.begin(edit self, term: Term) {
   }
 
   for late in term.resolved {
-    at = @rows.find_where(row => row.course == late.course and row.grade is :incomplete)
+    at = @rows.find_where(row => row.course == number_of(late.course) and row.grade is :incomplete)
       else panic("only open incompletes are drawn")
     @rows[at].grade = late.grade
   }
 
   for moved in term.transfers {
-    @rows.push(Row { course: moved.course, credits: moved.credits.units, grade: :pass })
+    @rows.push(Row { course: number_of(moved.course), credits: moved.credits.units, grade: :pass })
   }
 
   for taken in term.courses {
-    @rows.push(Row { course: taken.course, credits: taken.credits.units, grade: taken.grade })
+    @rows.push(Row {
+      course: number_of(taken.course),
+      credits: taken.credits.units,
+      grade: taken.grade,
+    })
   }
 }
 
-fn Model.standing_at_end(self, policy: Policy, term: Term) -> Standing {
-  sums = tally(@rows, policy.repeats)
+fn Model.sums(self, policy: Policy) -> Tally { tally(@rows, policy.repeats) }
+
+// The fewest attempted credits that the student could finish with.
+fn shortest_finish(policy: Policy, sums: Tally) -> Int {
   lost = sums.attempted - sums.earnable
-  can_finish = max(sums.attempted, lost + policy.program_credits.units) <= policy.credit_limit.units
-  if term.courses.all(taken => taken.credits == 0) {
-    return if can_finish or @standing is :probation(_) { @standing } else { :suspended }
+  max(sums.attempted, lost + policy.program_credits.units)
+}
+
+fn missed_standards(policy: Policy, sums: Tally) -> List<Standard> {
+  var missed = List<Standard>()
+  if not reaches(sums, policy.min_gpa, 0) { missed.push(:gpa) }
+  if not reaches(sums, 0, policy.min_completion) { missed.push(:completion) }
+  if shortest_finish(policy, sums) > policy.credit_limit.units { missed.push(:credit_limit) }
+  missed
+}
+
+fn decide(during: Standing, own: Tally, missed: [Standard]) -> (Standing, Reason) {
+  if missed.has(:credit_limit) and during is :good | :warning {
+    return (:suspended, :cannot_finish)
   }
 
-  if can_finish and reaches(sums, policy.min_gpa, policy.min_completion) { return :good }
-  if can_finish and @standing is :good { return :warning }
+  if own.attempted == 0 { return (during, :sat_out) }
+  if missed.is_empty() { return (:good, :meets_standards) }
+  if during is :good { return (:warning, :fell_short) }
+  if during is :warning { return (:suspended, :short_after_warning) }
+  if during is :suspended { return (:suspended, :still_short) }
 
-  :probation(some(plan)) = @standing else return :suspended
-  if not keeps_to(plan, term) { return :suspended }
-  terms = plan.terms else return @standing
-  if terms > 1 { :probation(Plan { ..plan, terms: terms - 1 }) } else { :suspended }
+  :probation(some(plan)) = during else return (:suspended, :short_after_probation)
+  if not reaches(own, plan.min_gpa, plan.min_completion) or own.earned < plan.min_credits.units {
+    return (:suspended, :missed_plan)
+  }
+
+  terms = plan.terms else return (during, :meets_plan)
+  if terms == 1 { return (:suspended, :plan_ended) }
+  (:probation(Plan { ..plan, terms: terms - 1 }), :meets_plan)
 }
 
 // A plan looks at the term alone, and takes each of its courses as a different one.
-fn keeps_to(plan: Plan, term: Term) -> Bool {
+fn own_tally(term: Term) -> Tally {
   var rows = List<Row>()
   for at, taken in term.courses {
-    rows.push(Row { course: "{at}", credits: taken.credits.units, grade: taken.grade })
+    rows.push(Row { course: at, credits: taken.credits.units, grade: taken.grade })
   }
 
-  sums = tally(rows, :every_attempt)
-  reaches(sums, plan.min_gpa, plan.min_completion) and sums.earned >= plan.min_credits.units
+  tally(rows, :every_attempt)
+}
+
+fn Tally.totals(self) -> Totals {
+  Totals {
+    attempted: Credits.units(@attempted),
+    earned: Credits.units(@earned),
+    pending: Credits.units(@earnable - @earned),
+    graded: Credits.units(@graded),
+    points: GradePoints.units(@points),
+  }
+}
+
+fn Model.review(edit self, policy: Policy, term: Term) -> TermReview {
+  @begin(term)
+  during = @standing
+  own = own_tally(term)
+  shortfalls = missed_standards(policy, @sums(policy))
+  (after, reason) = decide(during, own, shortfalls)
+  @standing = after
+  TermReview {
+    name: term.name,
+    appeal: term.appeal,
+    during,
+    term: own.totals(),
+    overall: @sums(policy).totals(),
+    shortfalls,
+    after,
+    reason,
+  }
 }
 
 fn pick<T: Copy + Owned>(edit rng: Rng, choices: [T]) -> T { choices[rng.below(choices.size)] }
 
+fn draw_spelling(edit rng: Rng, number: Int) -> Text {
+  if rng.below(2) == 0 { "c{number}" } else { "C {number}" }
+}
+
+// Most grades pass, so setbacks are drawn more often, to keep suspensions and late grades common.
+fn draw_final_grade(edit rng: Rng) -> Grade {
+  if rng.below(4) == 0 {
+    pick(edit rng, [Grade.f, :withdrawn])
+  } else {
+    pick(edit rng, final_grades)
+  }
+}
+
+fn draw_grade(edit rng: Rng) -> Grade {
+  if rng.below(9) == 0 { :incomplete } else { draw_final_grade(edit rng) }
+}
+
 // With so few courses, repeats are common.
-fn draw_course(edit rng: Rng) -> Text { "c{rng.below(9)}" }
+fn draw_course(edit rng: Rng) -> Text {
+  number = rng.below(9)
+  draw_spelling(edit rng, number)
+}
+
 fn draw_credits(edit rng: Rng) -> Credits { Credits.units(pick(edit rng, [0, 150, 300, 300, 400])) }
 fn draw_gpa(edit rng: Rng) -> Gpa { Gpa.units(pick(edit rng, [0, 150, 200, 275])) }
 fn draw_rate(edit rng: Rng) -> Percent { Percent.units(pick(edit rng, [0, 5000, 6667, 10_000])) }
@@ -152,7 +250,10 @@ fn draw_term(edit rng: Rng, number: Int, earlier: [Row]) -> Term {
   var term = Term { name: "t{number}", appeal: draw_appeal(edit rng) }
   for row in earlier {
     if row.grade is :incomplete and rng.below(2) == 0 {
-      term.resolved.push(Resolution { course: row.course, grade: pick(edit rng, final_grades) })
+      term.resolved.push(Resolution {
+        course: draw_spelling(edit rng, row.course),
+        grade: draw_final_grade(edit rng),
+      })
     }
   }
 
@@ -161,7 +262,7 @@ fn draw_term(edit rng: Rng, number: Int, earlier: [Row]) -> Term {
   }
 
   for _ in 0..rng.below(4) {
-    grade = pick(edit rng, final_grades + [:incomplete])
+    grade = draw_grade(edit rng)
     term.courses.push(CourseResult {
       course: draw_course(edit rng),
       credits: draw_credits(edit rng),
@@ -173,34 +274,29 @@ fn draw_term(edit rng: Rng, number: Int, earlier: [Row]) -> Term {
 }
 
 test "every term of 3,000 random students agrees with the model" {
-  var reasons_seen = List<Reason>()
+  set_time_limit(120s)
+  var reasons_seen = List<Reason>(), grades_seen = List<Grade>()
   for seed in 0..3000 {
     var rng = random.new(seed), model = Model {}, terms = List<Term>()
     policy = draw_policy(edit rng)
     for number in 0..10 {
       term = draw_term(edit rng, number, model.rows)
       terms.push(term)
-      review = assess(policy, Student { id: "s", terms }).terms[number]
-      _ = reasons_seen.push_unique(review.reason)
+      assessment = assess(policy, Student { id: "s", terms })
+      expected = model.review(policy, term)
+      expect (seed, assessment.terms[number]) == (seed, expected)
+      expect (seed, assessment.standing) == (seed, expected.after)
 
-      model.begin(term)
-      expect (seed, review.during) == (seed, model.standing)
+      sums = model.sums(policy)
+      finish = shortest_finish(policy, sums)
+      expect (seed, assessment.credits_to_go.units) == (seed, finish - sums.attempted)
+      expect (seed, assessment.spare_credits.units) == (seed, policy.credit_limit.units - finish)
 
-      sums = tally(model.rows, policy.repeats)
-      expected = Totals {
-        attempted: Credits.units(sums.attempted),
-        earned: Credits.units(sums.earned),
-        pending: Credits.units(sums.earnable - sums.earned),
-        graded: Credits.units(sums.graded),
-        points: GradePoints.units(sums.points),
-      }
-
-      expect (seed, review.overall) == (seed, expected)
-
-      model.standing = model.standing_at_end(policy, term)
-      expect (seed, review.after) == (seed, model.standing)
+      _ = reasons_seen.push_unique(expected.reason)
+      for taken in term.courses { _ = grades_seen.push_unique(taken.grade) }
     }
   }
 
   expect reasons_seen.size == Reason.all.size
+  expect grades_seen.size == Grade.all.size
 }
