@@ -2,6 +2,7 @@
 import random { Rng }
 import ./grades { Grade }
 import ./history { TermReview }
+import ./needs { Needs }
 import ./policy { Policy, Standard }
 import ./progress { assess }
 import ./records { CourseResult, Resolution, Student, Term, Transfer }
@@ -299,4 +300,79 @@ test "every term of 3,000 random students agrees with the model" {
 
   expect reasons_seen.size == Reason.all.size
   expect grades_seen.size == Grade.all.size
+}
+
+// A term of new courses, with an A for `top` hundredths of a credit and `other` for the rest.
+fn split_term(load: Credits, top: Int, other: Grade) -> Term {
+  Term {
+    name: "next",
+    courses: [
+      CourseResult { course: "new a", credits: Credits.units(top), grade: :a },
+      CourseResult { course: "new b", credits: load - Credits.units(top), grade: other },
+    ],
+  }
+}
+
+// The best and worst terms, and those just either side of each figure that was asked for.
+fn terms_around(needs: Needs) -> List<Term> {
+  load = needs.load.units
+  var splits: List<(Int, Grade)> = [(0, :f), (load, :f)]
+  if needs.credits_to_pass is some(credits) {
+    for top in credits.units - 1..=credits.units { splits.push((top, :f)) }
+  }
+
+  // A D- is worth 0.70, and an A 3.30 more.
+  if needs.term_gpa is some(gpa) {
+    splits.push((((gpa.units - 70) * load).ceil_div(330), :d_minus))
+    splits.push((((gpa.units - 71) * load).floor_div(330), :d_minus))
+  }
+
+  splits
+    .filter(((top, _)) => 0 <= top <= load)
+    .map(((top, other)) => split_term(needs.load, top, other))
+}
+
+// The GPA asked for is rounded up, so within a hundredth below it, the exact sums decide.
+fn is_enough(policy: Policy, before: Tally, own: Tally, asked: Gpa) -> Bool {
+  if own.points >= asked.units * own.graded { return true }
+  if own.points <= (asked.units - 1) * own.graded { return false }
+  before.points + own.points >= policy.min_gpa.units * (before.graded + own.graded)
+}
+
+test "a next term with the results asked for ends in good standing, and one just short doesn't" {
+  set_time_limit(120s)
+  var recovered = 0, fell_short = 0
+  for seed in 0..3000 {
+    var rng = random.new(seed), model = Model {}, terms = List<Term>()
+    policy = draw_policy(edit rng)
+    for number in 0..seed % 8 {
+      term = draw_term(edit rng, number, model.rows)
+      model.begin(term)
+      terms.push(term)
+    }
+
+    next_load: Load? = if rng.below(2) == 0 {
+      none
+    } else {
+      Load(Credits.units(1 + rng.below(1800)))
+    }
+
+    now = assess(policy, Student { id: "s", terms, next_load })
+    for next in terms_around(now.next_term) {
+      later = assess(policy, Student { id: "s", terms: terms + [next] })
+      missed = later.terms[terms.size].shortfalls
+      own = own_tally(next)
+      has_gpa =
+        now.next_term.term_gpa is some(gpa) and is_enough(policy, model.sums(policy), own, gpa)
+      has_credits = now.next_term.credits_to_pass is some(credits) and own.earned >= credits.units
+      expect (seed, not missed.has(:gpa)) == (seed, has_gpa)
+      expect (seed, missed.all(standard => standard is :gpa)) == (seed, has_credits)
+      expect (seed, later.standing is :good) == (seed, has_gpa and has_credits)
+
+      if now.standing is not :good and later.standing is :good { recovered += 1 }
+      if now.standing is :good and later.standing is not :good { fell_short += 1 }
+    }
+  }
+
+  expect recovered > 500 and fell_short > 500
 }
