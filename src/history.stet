@@ -2,7 +2,7 @@
 import ./policy { Policy, Standard }
 import ./records { Term }
 import ./repeats { add_up }
-import ./standing { Appeal, Reason, Standing, after_appeal, after_term }
+import ./standing { Appeal, Plan, Reason, Standing, after_appeal, after_term }
 import ./totals { Attempt, Totals }
 import ./transcript { Transcript, course_key }
 
@@ -32,6 +32,7 @@ pub fn standing_after(reviews: [TermReview]) -> Standing { reviews.last()?.after
 // Whether the review applies the rules to a student whose standing was `before`.
 pub spec fn TermReview.follows(self, before: Standing) -> Bool {
   @during == (if @appeal is some(appeal) { after_appeal(before, appeal) } else { before })
+    and after_term(@during, @term, @shortfalls) returns _
     and @after == after_term(@during, @term, @shortfalls).standing
 }
 
@@ -115,4 +116,24 @@ pub proof fn suspension_outlasts_terms_off(reviews: [TermReview], first: Size, l
   claim reviews[last].after is :suspended
 
   if last > first { suspension_outlasts_terms_off(reviews, first, last - 1) }
+}
+
+// A student who meets the plan in each term of study has aid in every term that it covers, on the
+// same targets, until they're back in good standing or the office approves another plan.
+pub proof fn plan_keeps_aid(reviews: [TermReview], plan: Plan, first: Size, last: Size) {
+  spec used = reviews[first..last].count(each => each.studied())
+
+  require is_history(reviews), first <= last < reviews.size
+  require reviews[first].during == :probation(plan)
+  require every at in first..last {
+    (not reviews[at].studied() or plan.is_kept_in(reviews[at].term))
+      and reviews[at].after is not :good
+  }
+
+  require every at in first + 1..=last { reviews[at].appeal is not some(:approved(some(_))) }
+  require if plan.terms is some(terms) { used < terms }
+
+  claim reviews[last].during is :probation(some(rest)) and rest.is_rest_of(plan, used)
+
+  if last > first { plan_keeps_aid(reviews, plan, first, last - 1) }
 }

@@ -54,14 +54,22 @@ pub data Decision { standing: Standing, reason: Reason }
 
 pub fn Standing.has_aid(self) -> Bool { self is not :suspended }
 
+pub spec fn Plan.is_kept_in(self, term: Totals) -> Bool {
+  term.reaches_gpa(@min_gpa.units)
+    and term.reaches_completion(@min_completion)
+    and term.earned >= @min_credits
+}
+
 fn Plan.is_met_by(self, term: Totals) -> Bool {
+  claim result == @is_kept_in(term)
+
   term.meets_gpa(@min_gpa)
     and term.meets_completion(@min_completion)
     and term.earned >= @min_credits
 }
 
 pub fn Plan.missed_targets(self, term: Totals) -> List<PlanTarget> {
-  claim result.is_empty() == @is_met_by(term)
+  claim result.is_empty() == @is_kept_in(term)
 
   var missed = List<PlanTarget>()
   if not term.meets_gpa(@min_gpa) { missed.push(:gpa) }
@@ -70,15 +78,25 @@ pub fn Plan.missed_targets(self, term: Totals) -> List<PlanTarget> {
   missed
 }
 
-spec fn Plan.is_rest_of(self, plan: Plan) -> Bool {
+// Whether this is what's left of `plan` after `used` terms of study.
+pub spec fn Plan.is_rest_of(self, plan: Plan, used: Int) -> Bool {
   terms = plan.terms else return self == plan
-  @terms is some(left) and left == terms - 1 and self == Plan { ..plan, terms: left }
+  @terms is some(left) and left == terms - used and self == Plan { ..plan, terms: left }
 }
 
 pub fn after_appeal(before: Standing, appeal: Appeal) -> Standing {
   // An appeal leads nowhere but to probation, and a suspension is lifted just when it's approved.
   claim result == before or result is :probation(_)
   claim if before is :suspended { result.has_aid() == (appeal is :approved(_)) }
+
+  // An appeal that's denied or not needed changes nothing.
+  claim if appeal is :denied or before is :good | :warning { result == before }
+
+  // Probation is on the plan that was approved, and only another approved plan replaces it.
+  claim if before is :suspended and appeal is :approved(plan) { result == :probation(plan) }
+  claim if before is :probation(_) {
+    if appeal is :approved(some(plan)) { result == :probation(plan) } else { result == before }
+  }
 
   match (before, appeal) {
     (:suspended, :approved(plan)) => :probation(plan)
@@ -99,13 +117,18 @@ pub fn after_term(before: Standing, term: Totals, shortfalls: [Standard]) -> Dec
   claim if before is :good and not shortfalls.has(:credit_limit) { result.standing.has_aid() }
 
   // Meeting a plan keeps aid for every term that the plan covers.
-  claim if before is :probation(some(plan)) and plan.is_met_by(term) and plan.terms != 1 {
+  claim if before is :probation(some(plan)) and plan.is_kept_in(term) and plan.terms != 1 {
     result.standing.has_aid()
+  }
+
+  // Nothing else keeps a student on probation through a term of study.
+  claim if studied and result.standing is :probation(_) {
+    before is :probation(some(plan)) and plan.is_kept_in(term)
   }
 
   // A plan that goes on keeps its targets, and a term of study uses up exactly one of its terms.
   claim if studied and before is :probation(some(plan)) and result.standing is :probation(next) {
-    next is some(rest) and rest.is_rest_of(plan)
+    next is some(rest) and rest.is_rest_of(plan, 1)
   }
 
   // A term off uses up none of a probation.

@@ -38,17 +38,33 @@ pub fn Totals.plus(self, other: Totals) -> Totals {
   }
 }
 
+// Whether points ÷ graded credits is at least this many hundredths.
+pub spec fn Totals.reaches_gpa(self, hundredths: Int) -> Bool {
+  @points.units >= hundredths * @graded.units
+}
+
+// Whether earned ÷ attempted credits is at least this percentage.
+pub spec fn Totals.reaches_completion(self, minimum: Percent) -> Bool {
+  @earned.units * 100 * 100 >= minimum.units * @attempted.units
+}
+
 // A student with no letter grades has no GPA to fall short with.
-pub fn Totals.meets_gpa(self, minimum: Gpa) -> Bool { @points >= grade_points(@graded, minimum) }
+pub fn Totals.meets_gpa(self, minimum: Gpa) -> Bool {
+  claim result == @reaches_gpa(minimum.units)
+
+  @points >= grade_points(@graded, minimum)
+}
 
 pub fn Totals.meets_completion(self, minimum: Percent) -> Bool {
+  claim result == @reaches_completion(minimum)
+
   @earned * 10_000 >= @attempted * minimum.units
 }
 
 pub fn Totals.gpa(self) -> Gpa? {
   // It's rounded down, so that the figure shown is below a threshold just when the real one is.
   claim every minimum: Gpa {
-    (result is some(shown) and shown < minimum) == not @meets_gpa(minimum)
+    (result is some(shown) and shown < minimum) == not @reaches_gpa(minimum.units)
   }
 
   if @graded == 0 { return none }
@@ -59,7 +75,7 @@ pub fn Totals.gpa(self) -> Gpa? {
 pub fn Totals.completion(self) -> Percent? {
   // It's rounded down, for the same reason as the GPA.
   claim every minimum: Percent {
-    (result is some(shown) and shown < minimum) == not @meets_completion(minimum)
+    (result is some(shown) and shown < minimum) == not @reaches_completion(minimum)
   }
 
   if @attempted == 0 { return none }
