@@ -2,7 +2,7 @@
 import ./policy { Policy, Standard }
 import ./records { Term }
 import ./repeats { add_up }
-import ./standing { Appeal, Plan, Reason, Standing, after_appeal, after_term }
+import ./standing { Appeal, Decision, Plan, Reason, Standing, after_appeal, after_term }
 import ./totals { Attempt, Totals }
 import ./transcript { Transcript, course_key }
 
@@ -33,7 +33,7 @@ pub fn standing_after(reviews: [TermReview]) -> Standing { reviews.last()?.after
 pub spec fn TermReview.follows(self, before: Standing) -> Bool {
   @during == (if @appeal is some(appeal) { after_appeal(before, appeal) } else { before })
     and after_term(@during, @term, @shortfalls) returns _
-    and @after == after_term(@during, @term, @shortfalls).standing
+    and after_term(@during, @term, @shortfalls) == Decision { standing: @after, reason: @reason }
 }
 
 // Whether each term starts where the one before it ended.
@@ -43,8 +43,28 @@ pub spec fn is_history(reviews: [TermReview]) -> Bool {
   }
 }
 
+// Whether the review has this term's name, appeal and courses. Only a course is study, and
+// transfers and late grades aren't.
+pub spec fn TermReview.is_about(self, term: Term) -> Bool {
+  @name == term.name and @appeal == term.appeal and @term.is_sum_of(term.own_attempts())
+}
+
+// Whether the review lists just the standards that its overall totals miss.
+pub spec fn TermReview.applies(self, policy: Policy) -> Bool {
+  @shortfalls.is_empty() == policy.is_satisfied_by(@overall) and every standard: Standard {
+    @shortfalls.has(standard) == not policy.is_reached(standard, @overall)
+  }
+}
+
+// Whether these are the reviews of the terms that were given, one for each and in order.
+pub spec fn is_replay(reviews: [TermReview], policy: Policy, terms: [Term]) -> Bool {
+  reviews.size == terms.size and is_history(reviews) and every at in 0..terms.size {
+    reviews[at].is_about(terms[at]) and reviews[at].applies(policy)
+  }
+}
+
 pub fn replay(policy: Policy, terms: [Term]) -> List<TermReview> {
-  claim if succeeds { result.size == terms.size and is_history(result) }
+  claim if succeeds { is_replay(result, policy, terms) }
 
   var transcript = Transcript(), reviews = List<TermReview>()
   for term in terms {
@@ -70,7 +90,8 @@ fn post(edit transcript: Transcript, term: Term) {
 }
 
 fn review(policy: Policy, before: Standing, term: Term, overall: Totals) -> TermReview {
-  claim result.follows(before)
+  claim result.follows(before) and result.is_about(term) and result.applies(policy)
+  claim result.overall == overall
 
   // Only a course is study. Transfers and late grades aren't.
   claim result.term.attempted == term.courses.sum(taken => taken.credits)

@@ -14,7 +14,31 @@ pub data Policy {
 
 pub type Standard = gpa | completion | credit_limit
 
+// What each standard asks, in exact arithmetic.
+pub spec fn Policy.is_reached(self, standard: Standard, totals: Totals) -> Bool {
+  match standard {
+    :gpa => totals.reaches_gpa(@min_gpa.units)
+    :completion => totals.reaches_completion(@min_completion)
+    :credit_limit => @shortest_finish(totals) <= @credit_limit.units
+  }
+}
+
+pub spec fn Policy.is_satisfied_by(self, totals: Totals) -> Bool {
+  @is_reached(:gpa, totals)
+    and @is_reached(:completion, totals)
+    and @is_reached(:credit_limit, totals)
+}
+
+// The fewest attempted credits, in hundredths, that a student could finish with. That's the
+// program's credits and those that can no longer be earned, or what's been attempted if it's more.
+pub spec fn Policy.shortest_finish(self, totals: Totals) -> Int {
+  lost = totals.attempted.units - totals.earned.units - totals.pending.units
+  max(@program_credits.units + lost, totals.attempted.units)
+}
+
 pub fn Policy.meets(self, standard: Standard, totals: Totals) -> Bool {
+  claim result == @is_reached(standard, totals)
+
   match standard {
     :gpa => totals.meets_gpa(@min_gpa)
     :completion => totals.meets_completion(@min_completion)
@@ -23,7 +47,8 @@ pub fn Policy.meets(self, standard: Standard, totals: Totals) -> Bool {
 }
 
 pub fn Policy.shortfalls(self, totals: Totals) -> List<Standard> {
-  claim every standard: Standard { result.has(standard) == not @meets(standard, totals) }
+  claim every standard: Standard { result.has(standard) == not @is_reached(standard, totals) }
+  claim result.is_empty() == @is_satisfied_by(totals)
 
   Standard.all.filter(standard => not @meets(standard, totals))
 }
@@ -40,7 +65,7 @@ pub fn Policy.spare_credits(self, totals: Totals) -> Credits {
 }
 
 // Whether passing every open incomplete and `more` new credits would finish within the limit.
-spec fn Policy.finishes_with(self, totals: Totals, more: Credits) -> Bool {
+pub spec fn Policy.finishes_with(self, totals: Totals, more: Credits) -> Bool {
   more >= 0
     and totals.earned + totals.pending + more >= @program_credits
     and totals.attempted + more <= @credit_limit

@@ -29,4 +29,8 @@ pub data Student {
 
 pub fn CourseResult.attempt(self) -> Attempt { Attempt { credits: @credits, grade: @grade } }
 
+pub spec fn Term.own_attempts(self) -> [Attempt] {
+  @courses.map(taken => Attempt { credits: taken.credits, grade: taken.grade })
+}
+
 pub fn are_distinct(names: [Name]) -> Bool { Set.of(names).size == names.size }

@@ -35,6 +35,8 @@ pub fn earned_once(attempts: [Attempt]) -> Credits {
 
 // Adds up attempts as if none were a repeat.
 pub fn add_up(attempts: [Attempt]) -> Totals {
+  claim result.is_sum_of(attempts)
+
   var sum = Totals {}
   for attempt in attempts { sum = sum.plus(attempt.totals()) }
   sum

@@ -38,6 +38,29 @@ pub fn Totals.plus(self, other: Totals) -> Totals {
   }
 }
 
+// Whether the GPA is that of these attempts' letter grades, weighted by their credits.
+pub spec fn Totals.has_gpa_of(self, attempts: [Attempt]) -> Bool {
+  @graded.units == graded_units(attempts) and @points.units == point_units(attempts)
+}
+
+pub spec fn graded_units(attempts: [Attempt]) -> Int {
+  attempts.sum(attempt => if attempt.grade.value is none { 0 } else { attempt.credits.units })
+}
+
+pub spec fn point_units(attempts: [Attempt]) -> Int {
+  attempts.sum(attempt => attempt.credits.units * (attempt.grade.value?.units else 0))
+}
+
+// Whether these are the totals of the attempts, with none taken as a repeat.
+pub spec fn Totals.is_sum_of(self, attempts: [Attempt]) -> Bool {
+  @attempted == attempts.sum(attempt => attempt.credits)
+    and @earned
+      == attempts.filter(attempt => attempt.grade.is_passing).sum(attempt => attempt.credits)
+    and @pending
+      == attempts.filter(attempt => attempt.grade is :incomplete).sum(attempt => attempt.credits)
+    and @has_gpa_of(attempts)
+}
+
 // Whether points ÷ graded credits is at least this many hundredths.
 pub spec fn Totals.reaches_gpa(self, hundredths: Int) -> Bool {
   @points.units >= hundredths * @graded.units
