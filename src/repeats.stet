@@ -5,10 +5,59 @@ import ./units { Credits }
 // Which of a repeated course's letter grades are in the GPA.
 pub type RepeatRule = latest | highest | every_attempt
 
+// The credits of the largest attempt, in hundredths.
+pub spec fn largest_units(attempts: [Attempt]) -> Int {
+  claim result == 0 or any attempt in attempts { attempt.credits.units == result }
+  claim every attempt in attempts { attempt.credits.units <= result }
+
+  last = attempts.last() else return 0
+  max(largest_units(attempts[..attempts.size - 1]), last.credits.units)
+}
+
+// A course earns its largest pass, however often it's passed.
+pub spec fn earned_units(attempts: [Attempt]) -> Int {
+  largest_units(attempts.filter(attempt => attempt.grade.is_passing))
+}
+
+// What a course would earn if its open incompletes were passed.
+pub spec fn earnable_units(attempts: [Attempt]) -> Int {
+  largest_units(
+    attempts.filter(attempt => attempt.grade.is_passing or attempt.grade is :incomplete)
+  )
+}
+
+spec fn value_of(attempt: Attempt) -> Int { attempt.grade.value?.units else 0 }
+
+// Where the highest grade is, or the last of those that tie.
+spec fn highest_at(letters: [Attempt]) -> Int {
+  claim 0 <= result < max(letters.size, 1)
+  claim every at in 0..letters.size { value_of(letters[at]) <= value_of(letters[result]) }
+  claim every at in result + 1..letters.size { value_of(letters[at]) < value_of(letters[result]) }
+
+  last = letters.size - 1
+  if last <= 0 { return 0 }
+  best = highest_at(letters[..last])
+  if value_of(letters[best]) > value_of(letters[last]) { best } else { last }
+}
+
+// The attempts at one course that are in the GPA.
+pub spec fn gpa_attempts(attempts: [Attempt], rule: RepeatRule) -> [Attempt] {
+  letters = attempts.filter(attempt => attempt.grade.value is not none)
+  if letters.is_empty() { return [] }
+  match rule {
+    :every_attempt => letters
+    :latest => [letters[letters.size - 1]]
+    :highest => [letters[highest_at(letters)]]
+  }
+}
+
 // Adds up the attempts at one course, which are in the order that they were made.
 pub fn course_totals(attempts: [Attempt], rule: RepeatRule) -> Totals {
   claim result.attempted == attempts.sum(attempt => attempt.credits)
   claim result.earned == earned_once(attempts)
+  claim result.earned.units == earned_units(attempts)
+  claim result.earned.units + result.pending.units == earnable_units(attempts)
+  claim result.has_gpa_of(gpa_attempts(attempts, rule))
 
   earned = earned_once(attempts)
   in_gpa = add_up(counted_in_gpa(attempts, rule))
@@ -44,6 +93,8 @@ pub fn add_up(attempts: [Attempt]) -> Totals {
 
 // Only a letter grade replaces another, so withdrawing from a repeat doesn't erase an F.
 fn counted_in_gpa(attempts: [Attempt], rule: RepeatRule) -> List<Attempt> {
+  claim result == gpa_attempts(attempts, rule)
+
   var graded = attempts.filter(attempt => attempt.grade.value is not none)
   match rule {
     :every_attempt => return graded
