@@ -1,5 +1,9 @@
 // Every attempt that a student has made, by course.
 import unicode
+import ./entries {
+  Entry, are_totals_of, attempts_in, by_course, courses_in, open_at, adding_changes_one_course,
+  late_grade_changes_one_course, late_grade_adds_no_attempt, with_late_grade,
+}
 import ./grades { Grade }
 import ./repeats { RepeatRule, course_totals, earned_once }
 import ./totals { Attempt, Totals }
@@ -16,7 +20,15 @@ pub fn course_key(name: Str) -> CourseKey {
   CourseKey(key)
 }
 
-pub type Transcript { courses: Map<CourseKey, List<Attempt>> }
+pub type Transcript {
+  courses: Map<CourseKey, List<Attempt>>,
+  pub readonly entries: ProofOnly<List<Entry>> = proof_only([]),  // In the order they were added.
+}
+  // Each entry is filed under its own course, and nothing else is filed.
+  claim @courses.keys() == courses_in(@entries)
+  claim every course, attempts in @courses { attempts == attempts_in(@entries, course) }
+  claim @courses.values().sum(attempts => attempts.sum(attempt => attempt.credits))
+    == @entries.sum(entry => entry.attempt.credits)
 
 pub fn Transcript.new() -> Transcript { Transcript { courses: Map() } }
 
@@ -25,20 +37,33 @@ spec fn Transcript.attempts_at(self, course: CourseKey) -> [Attempt] {
 }
 
 pub fn Transcript.add(edit self, course: CourseKey, attempt: Attempt) {
+  claim @entries == old @entries + [Entry { course, attempt }]
+
   // A repeat is filed with the course's earlier attempts, and none is lost.
   claim @attempts_at(course) == (old self).attempts_at(course) + [attempt]
   claim every other: CourseKey {
     other == course or @attempts_at(other) == (old self).attempts_at(other)
   }
 
+  proof adding_changes_one_course(@entries, Entry { course, attempt })
   @courses.get_or_insert(course, []).push(attempt)
+  @entries = proof_only(@entries + [Entry { course, attempt }])
 }
 
 // Gives the course's oldest open incomplete its final grade. Returns false if there's none.
 pub fn Transcript.resolve(edit self, course: CourseKey, grade: Grade) -> Bool {
+  claim result == (open_at(old @entries, course) is not none)
+  claim @entries == with_late_grade(old @entries, course, grade)
+
+  proof late_grade_changes_one_course(@entries, course, grade)
+  proof late_grade_adds_no_attempt(@entries, course, grade)
+  prove @courses.has(course) == courses_in(@entries).has(course)
+  prove if @courses.has(course) { @courses[course] == attempts_in(@entries, course) }
+  prove if not @courses.has(course) { open_at(@entries, course) is none }
   edit attempts = @courses.get(course) else return false
   edit open = attempts.first_where(attempt => attempt.grade is :incomplete) else return false
   open.grade = grade
+  @entries = proof_only(with_late_grade(@entries, course, grade))
   true
 }
 
@@ -47,7 +72,9 @@ pub fn Transcript.totals(self, rule: RepeatRule) -> Totals {
   claim result.attempted
     == @courses.values().sum(attempts => attempts.sum(attempt => attempt.credits))
   claim result.earned == @courses.values().sum(attempts => earned_once(attempts))
+  claim are_totals_of(result, @entries, rule)
 
+  prove @courses.values() == by_course(@entries)
   var sum = Totals {}
   for _, attempts in @courses { sum = sum.plus(course_totals(attempts, rule)) }
   sum

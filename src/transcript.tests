@@ -34,12 +34,12 @@ test "a late grade doesn't replace that of a later attempt" {
 test "the oldest incomplete is resolved first" {
   var transcript = transcript_of([("ART 1", :incomplete), ("ART 1", :incomplete)])
   _ = transcript.resolve(course_key("ART 1"), :c)
-  expect transcript == transcript_of([("ART 1", :c), ("ART 1", :incomplete)])
+  expect transcript.courses == transcript_of([("ART 1", :c), ("ART 1", :incomplete)]).courses
 }
 
 test "only an incomplete can be resolved" {
   var transcript = transcript_of([("ART 1", :f)])
   was_open = transcript.resolve(course_key(each("ART 1", "ART 2")), :a)
   expect not was_open
-  expect transcript == transcript_of([("ART 1", :f)])
+  expect transcript.courses == transcript_of([("ART 1", :f)]).courses
 }
