@@ -1,5 +1,7 @@
 // Replays a student's terms, and reviews each on what was known when it ended.
+import ./entries { are_totals_of }
 import ./policy { Policy, Standard }
+import ./posting { can_post, can_resolve, given_in, record_of, with_late_grades }
 import ./records { Term }
 import ./repeats { add_up }
 import ./standing { Appeal, Decision, Plan, Reason, Standing, after_appeal, after_term }
@@ -59,15 +61,27 @@ pub spec fn TermReview.applies(self, policy: Policy) -> Bool {
 // Whether these are the reviews of the terms that were given, one for each and in order.
 pub spec fn is_replay(reviews: [TermReview], policy: Policy, terms: [Term]) -> Bool {
   reviews.size == terms.size and is_history(reviews) and every at in 0..terms.size {
-    reviews[at].is_about(terms[at]) and reviews[at].applies(policy)
+    reviews[at].is_about(terms[at])
+      and reviews[at].applies(policy)
+      and are_totals_of(reviews[at].overall, record_of(terms[..at + 1]), policy.repeats)
   }
 }
 
 pub fn replay(policy: Policy, terms: [Term]) -> List<TermReview> {
+  claim succeeds == can_post(terms)
   claim if succeeds { is_replay(result, policy, terms) }
 
   var transcript = Transcript(), reviews = List<TermReview>()
-  for term in terms {
+  for at, term in terms {
+    invariant transcript.entries == record_of(terms[..at])
+    invariant every done in 0..at { can_resolve(record_of(terms[..done]), terms[done].resolved) }
+    invariant reviews.size == at and is_history(reviews)
+    invariant every done in 0..at {
+      reviews[done].is_about(terms[done])
+        and reviews[done].applies(policy)
+        and are_totals_of(reviews[done].overall, record_of(terms[..done + 1]), policy.repeats)
+    }
+
     post(edit transcript, term)
     reviews.push(review(policy, standing_after(reviews), term, transcript.totals(policy.repeats)))
   }
@@ -76,7 +90,14 @@ pub fn replay(policy: Policy, terms: [Term]) -> List<TermReview> {
 }
 
 fn post(edit transcript: Transcript, term: Term) {
-  for late in term.resolved {
+  claim succeeds == can_resolve(old transcript.entries, term.resolved)
+  claim if succeeds {
+    transcript.entries == with_late_grades(old transcript.entries, term.resolved) + given_in(term)
+  }
+
+  for at, late in term.resolved {
+    invariant transcript.entries == with_late_grades(old transcript.entries, term.resolved[..at])
+
     if not transcript.resolve(course_key(late.course), late.grade) {
       fail NothingToResolve { term: term.name, course: late.course }
     }

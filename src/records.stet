@@ -33,4 +33,9 @@ pub spec fn Term.own_attempts(self) -> [Attempt] {
   @courses.map(taken => Attempt { credits: taken.credits, grade: taken.grade })
 }
 
+// The credits of the term's courses and transfers, in hundredths.
+pub spec fn Term.given_units(self) -> Int {
+  @transfers.sum(moved => moved.credits.units) + @courses.sum(taken => taken.credits.units)
+}
+
 pub fn are_distinct(names: [Name]) -> Bool { Set.of(names).size == names.size }
