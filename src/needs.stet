@@ -8,6 +8,17 @@ import ./units { Credits, Gpa, Load, grade_points }
 pub data Needs { load: Load, term_gpa: Gpa?, credits_to_pass: Credits? }
 
 pub fn next_term(policy: Policy, totals: Totals, planned: Load?) -> Needs {
+  spec room = policy.credit_limit.units - totals.attempted.units
+
+  // Without a planned load, it's as much of the usual one as there's room for, if there's any.
+  claim if planned is some(given) {
+    result.load == given
+  } else if room > 0 {
+    result.load.units == min(policy.usual_load.units, room)
+  } else {
+    result.load == policy.usual_load
+  }
+
   load = planned else default_load(policy, totals)
   Needs {
     load,

@@ -1,7 +1,8 @@
 // The library's main call, which turns a student's record into a standing. It uses no ports.
-import ./history { TermReview, replay, standing_after }
+import ./history { TermReview, is_replay, replay, standing_after }
 import ./needs { Needs }
 import ./policy { Policy }
+import ./posting { can_post }
 import ./records { Student }
 import ./standing { Standing }
 import ./totals { Totals }
@@ -16,7 +17,28 @@ pub data Assessment {
   next_term: Needs,
 }
 
+// The totals at the end of the last term.
+pub spec fn Assessment.overall(self) -> Totals {
+  if @terms.is_empty() { Totals {} } else { @terms[@terms.size - 1].overall }
+}
+
+// What `assess` promises. The rules in rules.stet follow from it.
+pub spec fn Assessment.is_of(self, policy: Policy, student: Student) -> Bool {
+  finish = policy.shortest_finish(@overall())
+  @id == student.id
+    and is_replay(@terms, policy, student.terms)
+    and @standing == (if @terms.is_empty() { :good } else { @terms[@terms.size - 1].after })
+    and @credits_to_go.units == finish - @overall().attempted.units
+    and @spare_credits.units == policy.credit_limit.units - finish
+    and needs.next_term(policy, @overall(), student.next_load) returns _
+    and @next_term == needs.next_term(policy, @overall(), student.next_load)
+}
+
 pub fn assess(policy: Policy, student: Student) -> Assessment {
+  // A record is refused only for a late grade that has no incomplete to go to.
+  claim succeeds == can_post(student.terms)
+  claim if succeeds { result.is_of(policy, student) }
+
   terms = replay(policy, student.terms)
   overall = terms.last()?.overall else Totals {}
   Assessment {

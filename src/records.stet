@@ -38,4 +38,8 @@ pub spec fn Term.given_units(self) -> Int {
   @transfers.sum(moved => moved.credits.units) + @courses.sum(taken => taken.credits.units)
 }
 
+pub spec fn Term.is_off(self) -> Bool {
+  every taken in @courses { taken.credits == 0 }
+}
+
 pub fn are_distinct(names: [Name]) -> Bool { Set.of(names).size == names.size }

@@ -1,0 +1,136 @@
+// The rules in NOTES.md, proved of what `assess` returns for a student's record. None of this runs.
+import ./entries { attempts_in, courses_in, are_totals_of }
+import ./history { TermReview, no_two_warning_terms, plan_keeps_aid, suspension_outlasts_terms_off }
+import ./policy { Policy }
+import ./posting { record_is_as_given, record_of }
+import ./progress { Assessment }
+import ./records { Student, Term }
+import ./repeats { earned_units }
+import ./standing { Plan }
+
+// Rule 1. Every course and transfer given is attempted, and each course earns only its largest
+// pass.
+pub proof fn repeats_are_earned_once(policy: Policy, student: Student, assessed: Assessment) {
+  spec record = record_of(student.terms)
+
+  require assessed.is_of(policy, student)
+
+  claim assessed.overall().attempted.units == student.terms.sum(term => term.given_units())
+  claim assessed.overall().earned.units
+    == courses_in(record).sum(course => earned_units(attempts_in(record, course)))
+
+  overall_is_of_record(policy, student, assessed)
+  record_is_as_given(student.terms)
+}
+
+// Rule 2. The term after one that was studied on warning isn't on warning, even after terms off.
+pub proof fn never_warned_twice(
+  policy: Policy,
+  student: Student,
+  assessed: Assessment,
+  first: Size,
+  next: Size,
+) {
+  require assessed.is_of(policy, student), first < next < student.terms.size
+  require not student.terms[first].is_off()
+  require every at in first + 1..next { student.terms[at].is_off() }
+
+  claim not (assessed.terms[first].during is :warning and assessed.terms[next].during is :warning)
+
+  study_is_as_given(policy, student, assessed)
+  if assessed.terms[first].during is :warning { no_two_warning_terms(assessed.terms, first, next) }
+}
+
+// Rule 3. Without an approved appeal, a suspension outlasts any number of terms off, whatever
+// transfers and late grades they have.
+pub proof fn sitting_out_keeps_suspension(
+  policy: Policy,
+  student: Student,
+  assessed: Assessment,
+  first: Size,
+  last: Size,
+) {
+  require assessed.is_of(policy, student), first < last < student.terms.size
+  require assessed.terms[first].after is :suspended
+  require every at in first + 1..=last {
+    student.terms[at].is_off() and student.terms[at].appeal is not some(:approved(_))
+  }
+
+  claim assessed.terms[last].during is :suspended and assessed.terms[last].after is :suspended
+
+  study_is_as_given(policy, student, assessed)
+  suspension_outlasts_terms_off(assessed.terms, first, last - 1)
+}
+
+// Rule 4. Once a suspended student's plan is approved, they're on probation in every term that it
+// covers while they keep to it, until they're in good standing or another plan is approved.
+pub proof fn meeting_the_plan_keeps_aid(
+  policy: Policy,
+  student: Student,
+  assessed: Assessment,
+  plan: Plan,
+  first: Size,
+  last: Size,
+) {
+  spec used = assessed.terms[first..last].count(each => each.studied())
+
+  require assessed.is_of(policy, student), 0 < first <= last < student.terms.size
+  require assessed.terms[first - 1].after is :suspended | :probation(_)
+  require student.terms[first].appeal == :approved(plan)
+  require every at in first..last {
+    (student.terms[at].is_off() or plan.is_kept_in(assessed.terms[at].term))
+      and assessed.terms[at].after is not :good
+  }
+
+  require every at in first + 1..=last { student.terms[at].appeal is not some(:approved(some(_))) }
+  require if plan.terms is some(terms) { used < terms }
+
+  claim assessed.terms[last].during is :probation(some(rest)) and rest.is_rest_of(plan, used)
+  claim assessed.terms[last].during.has_aid()
+
+  study_is_as_given(policy, student, assessed)
+  plan_keeps_aid(assessed.terms, plan, first, last)
+}
+
+// Rule 5. A term of study ends in good standing just when the record so far meets every standard.
+pub proof fn good_standing_is_earned(
+  policy: Policy,
+  student: Student,
+  assessed: Assessment,
+  at: Size,
+) {
+  require assessed.is_of(policy, student), at < student.terms.size, not student.terms[at].is_off()
+
+  claim are_totals_of(
+    assessed.terms[at].overall,
+    record_of(student.terms[..at + 1]),
+    policy.repeats,
+  )
+  claim (assessed.terms[at].after is :good) == policy.is_satisfied_by(assessed.terms[at].overall)
+
+  study_is_as_given(policy, student, assessed)
+}
+
+proof fn overall_is_of_record(policy: Policy, student: Student, assessed: Assessment) {
+  require assessed.is_of(policy, student)
+
+  claim are_totals_of(assessed.overall(), record_of(student.terms), policy.repeats)
+
+  prove student.terms[..student.terms.size] == student.terms
+}
+
+proof fn study_is_as_given(policy: Policy, student: Student, assessed: Assessment) {
+  require assessed.is_of(policy, student)
+
+  claim every at in 0..student.terms.size {
+    assessed.terms[at].studied() == not student.terms[at].is_off()
+  } by {
+    study_takes_credits(assessed.terms[at], student.terms[at])
+  }
+}
+
+proof fn study_takes_credits(review: TermReview, term: Term) {
+  require review.is_about(term)
+
+  claim review.studied() == not term.is_off()
+}
