@@ -107,3 +107,68 @@ proof fn attempts_around(head: [Entry], middle: Entry, tail: [Entry]) {
         + attempts_in(tail, course)
   }
 }
+
+// Whether none of the added entries repeats a course, from the record or from among themselves.
+pub spec fn are_new(added: [Entry], entries: [Entry]) -> Bool {
+  every at in 0..added.size {
+    (every entry in entries { entry.course != added[at].course })
+      and every earlier in 0..at { added[earlier].course != added[at].course }
+  }
+}
+
+pub proof fn new_courses_add_up(
+  entries: [Entry],
+  added: [Entry],
+  rule: RepeatRule,
+  before: Totals,
+  own: Totals,
+  after: Totals,
+) {
+  require are_new(added, entries), own.is_sum_of(added.map(entry => entry.attempt))
+  require are_totals_of(before, entries, rule), are_totals_of(after, entries + added, rule)
+
+  claim after.combines(before, own)
+
+  new_courses_stand_alone(entries, added)
+  lone_attempts_add_up(added.map(entry => entry.attempt), rule)
+}
+
+spec fn each_alone(attempts: [Attempt]) -> [[Attempt]] { attempts.map(attempt => alone(attempt)) }
+spec fn alone(attempt: Attempt) -> [Attempt] { [attempt] }
+
+proof fn new_courses_stand_alone(entries: [Entry], added: [Entry]) {
+  require are_new(added, entries)
+
+  claim by_course(entries + added)
+    == by_course(entries) + each_alone(added.map(entry => entry.attempt))
+
+  if added.last() is some(last) {
+    spec earlier = added[..added.size - 1]
+    new_courses_stand_alone(entries, earlier)
+    prove entries + added == entries + earlier + [last]
+    new_course_stands_alone(entries + earlier, last)
+  }
+}
+
+proof fn new_course_stands_alone(entries: [Entry], added: Entry) {
+  require every entry in entries { entry.course != added.course }
+
+  claim by_course(entries + [added]) == by_course(entries) + [alone(added.attempt)]
+
+  adding_changes_one_course(entries, added)
+  prove courses_in(entries + [added]) == courses_in(entries) + [added.course]
+}
+
+proof fn lone_attempts_add_up(attempts: [Attempt], rule: RepeatRule) {
+  spec courses = each_alone(attempts)
+
+  claim courses.sum(course => earned_units(course))
+    == attempts.filter(attempt => attempt.grade.is_passing).sum(attempt => attempt.credits.units)
+  claim courses.sum(course => earnable_units(course))
+    == courses.sum(course => earned_units(course))
+      + attempts
+        .filter(attempt => attempt.grade is :incomplete)
+        .sum(attempt => attempt.credits.units)
+  claim courses.sum(course => graded_units(gpa_attempts(course, rule))) == graded_units(attempts)
+  claim courses.sum(course => point_units(gpa_attempts(course, rule))) == point_units(attempts)
+}

@@ -67,3 +67,36 @@ fn credits_needed(policy: Policy, totals: Totals, load: Load) -> Credits? {
   least = max(max(for_completion, for_limit), 0)
   if least <= load { least } else { none }
 }
+
+// Whether a term's results are at least those that were asked for.
+pub spec fn Needs.are_met_by(self, term: Totals) -> Bool {
+  @term_gpa is some(gpa)
+    and term.reaches_gpa(gpa.units)
+    and @credits_to_pass is some(credits)
+    and term.earned >= credits
+}
+
+// The same, but allowing for the GPA's having been rounded up, by less than a hundredth.
+pub spec fn Needs.are_nearly_met_by(self, term: Totals) -> Bool {
+  @term_gpa is some(gpa)
+    and term.points.units > (gpa.units - 1) * term.graded.units
+    and @credits_to_pass is some(credits)
+    and term.earned >= credits
+}
+
+pub proof fn needs_are_exact(
+  policy: Policy,
+  planned: Load?,
+  before: Totals,
+  term: Totals,
+  after: Totals,
+) {
+  spec needs = next_term(policy, before, planned)
+
+  require next_term(policy, before, planned) returns _
+  require term.attempted == needs.load, term.graded == needs.load, term.pending == 0
+  require after.combines(before, term)
+
+  claim if needs.are_met_by(term) { policy.is_satisfied_by(after) }
+  claim if policy.is_satisfied_by(after) { needs.are_nearly_met_by(term) }
+}

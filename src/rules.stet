@@ -1,12 +1,14 @@
 // The rules in NOTES.md, proved of what `assess` returns for a student's record. None of this runs.
-import ./entries { attempts_in, courses_in, are_totals_of }
+import ./entries { attempts_in, courses_in, are_new, are_totals_of, new_courses_add_up }
 import ./history { TermReview, no_two_warning_terms, plan_keeps_aid, suspension_outlasts_terms_off }
+import ./needs { needs_are_exact }
 import ./policy { Policy }
-import ./posting { record_is_as_given, record_of }
+import ./posting { given_in, record_is_as_given, record_of }
 import ./progress { Assessment }
 import ./records { Student, Term }
 import ./repeats { earned_units }
 import ./standing { Plan }
+import ./totals { Totals }
 
 // Rule 1. Every course and transfer given is attempted, and each course earns only its largest
 // pass.
@@ -109,6 +111,55 @@ pub proof fn good_standing_is_earned(
   claim (assessed.terms[at].after is :good) == policy.is_satisfied_by(assessed.terms[at].overall)
 
   study_is_as_given(policy, student, assessed)
+}
+
+// Rule 7. If the next term is the stated load of new courses with letter grades, then the results
+// asked for end it in good standing, and a hundredth less of either doesn't.
+pub proof fn needed_results_give_good_standing(
+  policy: Policy,
+  student: Student,
+  assessed: Assessment,
+  next: Term,
+  later: Student,
+  reassessed: Assessment,
+) {
+  spec record = record_of(student.terms)
+  spec results = reassessed.terms[student.terms.size].term
+
+  require later.terms == student.terms + [next]
+  require assessed.is_of(policy, student), reassessed.is_of(policy, later)
+  require next.resolved.is_empty(), next.transfers.is_empty(), are_new(given_in(next), record)
+  require every taken in next.courses { taken.grade.value is not none }
+  require next.given_units() == assessed.next_term.load.units
+
+  claim if assessed.next_term.are_met_by(results) { reassessed.standing is :good }
+  claim if reassessed.standing is :good { assessed.next_term.are_nearly_met_by(results) }
+
+  overall_is_of_record(policy, student, assessed)
+  overall_is_of_record(policy, later, reassessed)
+  prove record_of(later.terms) == record + given_in(next)
+  prove given_in(next).map(entry => entry.attempt) == next.own_attempts()
+  prove results.is_sum_of(next.own_attempts())
+  letter_grades_are_all_graded(next, results)
+  new_courses_add_up(
+    record,
+    given_in(next),
+    policy.repeats,
+    assessed.overall(),
+    results,
+    reassessed.overall(),
+  )
+  needs_are_exact(policy, student.next_load, assessed.overall(), results, reassessed.overall())
+  good_standing_is_earned(policy, later, reassessed, student.terms.size)
+}
+
+proof fn letter_grades_are_all_graded(term: Term, results: Totals) {
+  require results.is_sum_of(term.own_attempts()), term.transfers.is_empty()
+  require every taken in term.courses { taken.grade.value is not none }
+
+  claim results.attempted.units == term.given_units() and results.graded == results.attempted
+  claim results.pending == 0
+  claim if term.is_off() { results.attempted == 0 }
 }
 
 proof fn overall_is_of_record(policy: Policy, student: Student, assessed: Assessment) {

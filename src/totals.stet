@@ -61,6 +61,15 @@ pub spec fn Totals.is_sum_of(self, attempts: [Attempt]) -> Bool {
     and @has_gpa_of(attempts)
 }
 
+// What `plus` works out, in exact arithmetic.
+pub spec fn Totals.combines(self, a: Totals, b: Totals) -> Bool {
+  @attempted.units == a.attempted.units + b.attempted.units
+    and @earned.units == a.earned.units + b.earned.units
+    and @pending.units == a.pending.units + b.pending.units
+    and @graded.units == a.graded.units + b.graded.units
+    and @points.units == a.points.units + b.points.units
+}
+
 // Whether points ÷ graded credits is at least this many hundredths.
 pub spec fn Totals.reaches_gpa(self, hundredths: Int) -> Bool {
   @points.units >= hundredths * @graded.units
