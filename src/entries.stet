@@ -150,7 +150,7 @@ proof fn new_courses_stand_alone(entries: [Entry], added: [Entry]) {
   }
 }
 
-proof fn new_course_stands_alone(entries: [Entry], added: Entry) {
+pub proof fn new_course_stands_alone(entries: [Entry], added: Entry) {
   require every entry in entries { entry.course != added.course }
 
   claim by_course(entries + [added]) == by_course(entries) + [alone(added.attempt)]

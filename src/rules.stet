@@ -1,9 +1,12 @@
 // The rules in NOTES.md, proved of what `assess` returns for a student's record. None of this runs.
 import ./entries { attempts_in, courses_in, are_new, are_totals_of, new_courses_add_up }
 import ./history { TermReview, no_two_warning_terms, plan_keeps_aid, suspension_outlasts_terms_off }
+import ./lost_credits {
+  attempted_in, late_grades_win_nothing, lost_credits_stay_lost, new_passes_are_earned,
+}
 import ./needs { needs_are_exact }
 import ./policy { Policy }
-import ./posting { given_in, record_is_as_given, record_of }
+import ./posting { given_in, record_is_as_given, record_of, with_late_grades }
 import ./progress { Assessment }
 import ./records { Student, Term }
 import ./repeats { earned_units }
@@ -111,6 +114,61 @@ pub proof fn good_standing_is_earned(
   claim (assessed.terms[at].after is :good) == policy.is_satisfied_by(assessed.terms[at].overall)
 
   study_is_as_given(policy, student, assessed)
+}
+
+// Rule 6, never too soon. Once finishing is called impossible, no later terms of any kind end with
+// the program's credits earned within the limit, and it's never called possible again.
+pub proof fn impossible_is_final(
+  policy: Policy,
+  student: Student,
+  assessed: Assessment,
+  later: Student,
+  reassessed: Assessment,
+) {
+  spec end = reassessed.overall()
+
+  require student.terms.is_prefix_of(later.terms)
+  require assessed.is_of(policy, student), reassessed.is_of(policy, later)
+  require assessed.spare_credits < 0
+
+  claim end.earned < policy.program_credits or end.attempted > policy.credit_limit
+  claim reassessed.spare_credits < 0
+
+  overall_is_of_record(policy, student, assessed)
+  overall_is_of_record(policy, later, reassessed)
+  prove later.terms[..student.terms.size] == student.terms
+  lost_credits_stay_lost(later.terms, student.terms.size)
+}
+
+// Rule 6, never too late. Until finishing is called impossible, passing the open incompletes and
+// the credits to go, in new courses, earns the program's credits within the limit.
+pub proof fn credits_to_go_finish(
+  policy: Policy,
+  student: Student,
+  assessed: Assessment,
+  next: Term,
+  later: Student,
+  reassessed: Assessment,
+) {
+  spec record = record_of(student.terms)
+  spec end = reassessed.overall()
+
+  require later.terms == student.terms + [next]
+  require assessed.is_of(policy, student), reassessed.is_of(policy, later)
+  require assessed.spare_credits >= 0
+  require every late in next.resolved { late.grade.is_passing }, end.pending == 0
+  require are_new(given_in(next), record), every taken in next.courses { taken.grade.is_passing }
+  require next.given_units() == assessed.credits_to_go.units
+
+  claim end.earned >= policy.program_credits and end.attempted <= policy.credit_limit
+
+  overall_is_of_record(policy, student, assessed)
+  overall_is_of_record(policy, later, reassessed)
+  spec regraded = with_late_grades(record, next.resolved)
+  prove record_of(later.terms) == regraded + given_in(next)
+  prove attempted_in(given_in(next)) == next.given_units()
+  late_grades_win_nothing(record, next.resolved)
+  new_passes_are_earned(regraded, given_in(next))
 }
 
 // Rule 7. If the next term is the stated load of new courses with letter grades, then the results
