@@ -22,7 +22,7 @@ ann: probation, eligible for aid next term
   To meet the plan in each of the next 2 terms:
     Term GPA: at least 2.50
     Term completion: at least 100%
-  To meet the standards next term, on a load of 8 new credits:
+  To meet the standards next term, on a load of 8 new credits, all with letter grades:
     Term GPA: at least 2.03
     Credits to pass: at least 7.42
 
@@ -35,6 +35,6 @@ bo: suspension, not eligible for aid next term
     finishing takes at least 46 attempted credits, and the limit is 45
 
   Credits to go: 30, and finishing within the limit of 45 is impossible
-  To meet the standards next term, on a load of 12 new credits:
+  To meet the standards next term, on a load of 12 new credits, all with letter grades:
     Term GPA: at least 2.00
     Credits to pass: out of reach on this load

@@ -1,3 +1,4 @@
+import ./grades { Grade }
 import ./progress { assess }
 import ./records { Student, Term }
 import ./samples { term_of, usual }
@@ -38,7 +39,7 @@ test "the report gives the standing, the reasons and the results needed" {
         Term GPA: at least 2.50
         Term completion: at least 75%
         Credits to pass: at least 6
-      To meet the standards next term, on a load of 12 new credits:
+      To meet the standards next term, on a load of 12 new credits, all with letter grades:
         Term GPA: at least 1.75
         Credits to pass: at least 10.08
 
@@ -81,4 +82,18 @@ test "a name can't forge a line of the report" {
   expect not render(usual, assess(usual, student))
     .lines()
     .any(line => line.trim().starts_with("bo"))
+}
+
+test "the report asks for letter grades, since its figures aren't enough without them" {
+  first = term_of("1", [("A", :d), ("B", :d), ("C", :d), ("D", :d)])
+  expect report_on([first]).lines().last_items(3) == [
+    "  To meet the standards next term, on a load of 12 new credits, all with letter grades:",
+    "    Term GPA: at least 3.00",
+    "    Credits to pass: at least 4.08",
+  ]
+
+  fourth: Grade = each(:b, :withdrawn, :pass, :no_pass, :incomplete)
+  second = term_of("2", [("E", :b), ("F", :b), ("G", :b), ("H", fourth)])
+  standing = assess(usual, Student { id: "ann", terms: [first, second] }).standing
+  expect standing == if fourth is :b { Standing.good } else { :suspended }
 }
