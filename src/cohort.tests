@@ -36,6 +36,26 @@ test "every part of a record is read" {
   }
 }
 
+test "each grade is read from its usual symbol" {
+  symbols = "A+ A A- B+ B B- C+ C C- D+ D D- F P NP W I".words().list()
+  names = "a_plus a a_minus b_plus b b_minus c_plus c c_minus d_plus d d_minus f "
+    + "pass no_pass withdrawn incomplete"
+  at = each(0..symbols.size)
+  given = parse(sample.replace(`"I"`, "\"{symbols[at]}\""))
+  expect given.students[0].terms[0].courses[0].grade.name == names.words().list()[at]
+}
+
+test "an appeal can be approved with no plan" {
+  expect parse(sample.replace("false", "true")).students[0].terms[0].appeal == :approved(none)
+}
+
+test "what's left out gets the default that README.md gives" {
+  given = parse(sample.replace(`, "repeats": "highest"`, "").replace(`, "terms": 2`, ""))
+  expect given.policy.repeats == :latest and given.policy.usual_load == 12
+  expect given.students[0].terms[1].appeal
+    == :approved(Plan { min_gpa: 2.5, min_completion: 75, min_credits: 0, terms: none })
+}
+
 test "a number that's out of range is refused, and never rounded" {
   expect refusal("2.0", "4.5") == `"policy.min_gpa": must be 0 to 4`
   expect refusal("67,", "66.667,").ends_with("must have at most 2 digits after the point")

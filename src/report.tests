@@ -69,6 +69,54 @@ test "the report says when finishing is impossible" {
   expect report.contains("Credits to pass: out of reach on this load")
 }
 
+test "a student with no credits to spare isn't yet told that finishing is impossible" {
+  terms = [term_of("1", [("A", :f)])]
+  report = report_on(terms, Policy { ..usual, credit_limit: 123 })
+  expect report.contains("Credits to go: 120, with 0 to spare under the limit of 123")
+  expect not report.contains("finishing")
+  expect report_on(terms, Policy { ..usual, credit_limit: 122.99 }).contains("is impossible")
+}
+
+test "each appeal, standing and reason on a long way back is named" {
+  report = report_on([
+    term_of("1", [("A", :f)]),
+    term_of("2", [("B", :d)]),
+    Term { ..term_of("3", [("C", :d)]), appeal: :denied },
+    Term { ..term_of("4", [("D", :d)]), appeal: :approved(none) },
+    Term { ..term_of("5", [("E", :b), ("F", :c)]), appeal: :approved(Plan { ..plan, terms: 1 }) },
+    term_of("6", [("A", :a)]),
+  ])
+
+  // The lines that are indented further give the figures, which other tests cover.
+  expect report.lines().filter(line => not line.starts_with("    "))[..15] == [
+    "ann: good standing, eligible for aid next term",
+    "  Term  Appeal    Aid  Attempted  Earned   GPA  Completion  Ended in",
+    "  1     -         yes          3       0  0.00          0%  warning",
+    "  2     -         yes          6       3  0.50         50%  suspension",
+    "  3     denied    no           9       6  0.66      66.66%  suspension",
+    "  4     approved  yes         12       9  0.75         75%  suspension",
+    "  5     approved  yes         18      15  1.33      83.33%  suspension",
+    "  6     -         no          21      18  2.00      85.71%  good standing",
+    "",
+    "  1: fell short of the standards",
+    "  2: still short after a term on warning",
+    "  3: still short while suspended",
+    "  4: still short after a term on probation with no plan",
+    "  5: met the plan, but it ended short of the standards",
+    "  6: met the standards",
+  ]
+}
+
+test "a plan with no end and no credits to pass mentions neither" {
+  endless = Plan { min_gpa: 2.5, min_completion: 75 }
+  expect report_on(on_plan(endless, Term { name: "3" })).contains(
+    "  To meet the plan next term:\n"
+      + "    Term GPA: at least 2.50\n"
+      + "    Term completion: at least 75%\n"
+      + "  To meet the standards"
+  )
+}
+
 test "a student who earned every credit and went on past the limit isn't told they can't finish" {
   terms = [term_of("1", [("A", :a)]), term_of("2", [("B", :a)])]
   report = report_on(terms, Policy { ..usual, program_credits: 3, credit_limit: 5 })

@@ -18,6 +18,13 @@ test "another spelling of a course is still a repeat" {
     == Totals { attempted: 6, earned: 3, graded: 3, points: 12 }
 }
 
+test "only case and spacing are ignored in a course's name" {
+  character = Char(u8(each(33..127)))
+  expect course_key("Art {character}1") == CourseKey("art{character.lower_ascii()}1")
+  expect course_key("ÉTÉ 1") == course_key("e\u{301}te\u{301}1")
+  expect course_key("ÉTÉ 1") != course_key("ETE 1")
+}
+
 test "resolving an incomplete isn't another attempt" {
   var transcript = transcript_of([("ART 1", :incomplete)])
   was_open = transcript.resolve(course_key("ART 1"), :b)
