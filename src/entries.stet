@@ -87,13 +87,10 @@ pub proof fn late_grade_changes_one_course(entries: [Entry], course: CourseKey, 
     spec head = entries[..at]
     spec tail = entries[at + 1..]
     prove entries == head + [entries[at]] + tail
-    prove changed == head + [changed[at]] + tail
     attempts_around(head, entries[at], tail)
     attempts_around(head, changed[at], tail)
     prove every attempt in attempts_in(head, course) { attempt.grade is not :incomplete }
     prove before == attempts_in(head, course) + [entries[at].attempt] + attempts_in(tail, course)
-    prove attempts_in(changed, course)
-      == attempts_in(head, course) + [changed[at].attempt] + attempts_in(tail, course)
     prove before[attempts_in(head, course).size] == entries[at].attempt
     prove open is some(first) and first == attempts_in(head, course).size
   }
@@ -156,7 +153,6 @@ pub proof fn new_course_stands_alone(entries: [Entry], added: Entry) {
   claim by_course(entries + [added]) == by_course(entries) + [alone(added.attempt)]
 
   adding_changes_one_course(entries, added)
-  prove courses_in(entries + [added]) == courses_in(entries) + [added.course]
 }
 
 proof fn lone_attempts_add_up(attempts: [Attempt], rule: RepeatRule) {

@@ -74,7 +74,6 @@ pub fn replay(policy: Policy, terms: [Term]) -> List<TermReview> {
   var transcript = Transcript(), reviews = List<TermReview>()
   for at, term in terms {
     invariant transcript.entries == record_of(terms[..at])
-    invariant every done in 0..at { can_resolve(record_of(terms[..done]), terms[done].resolved) }
     invariant reviews.size == at and is_history(reviews)
     invariant every done in 0..at {
       reviews[done].is_about(terms[done])

@@ -32,7 +32,6 @@ pub proof fn lost_credits_stay_lost(terms: [Term], done: Int) {
     spec earlier = terms[..terms.size - 1]
     spec last = terms[terms.size - 1]
     lost_credits_stay_lost(earlier, done)
-    prove earlier[..done] == terms[..done]
     late_grades_win_nothing(record_of(earlier), last.resolved)
     attempts_win_nothing(with_late_grades(record_of(earlier), last.resolved), given_in(last))
   }
@@ -63,14 +62,9 @@ proof fn late_grade_wins_nothing(entries: [Entry], course: CourseKey, grade: Gra
   claim earnable_in(changed) <= earnable_in(entries)
   claim if grade.is_passing { earnable_in(changed) == earnable_in(entries) }
 
-  late_grade_adds_no_attempt(entries, course, grade)
   late_grade_changes_one_course(entries, course, grade)
   if attempts_in(entries, course).find_where(attempt => attempt.grade is :incomplete) is some(at) {
     regrading_wins_nothing(attempts_in(entries, course), at, grade)
-  }
-
-  prove every each in courses_in(entries) {
-    earnable_units(attempts_in(changed, each)) <= earnable_units(attempts_in(entries, each))
   }
 
   prove if grade.is_passing {
@@ -96,7 +90,6 @@ proof fn attempts_win_nothing(entries: [Entry], added: [Entry]) {
   if added.last() is some(last) {
     spec earlier = added[..added.size - 1]
     attempts_win_nothing(entries, earlier)
-    prove entries + added == entries + earlier + [last]
     attempt_wins_nothing(entries + earlier, last)
   }
 }
@@ -109,7 +102,6 @@ proof fn attempt_wins_nothing(entries: [Entry], added: Entry) {
   prove earnable_units(before + [added.attempt])
     <= earnable_units(before) + added.attempt.credits.units
   if courses_in(entries).find_where(course => course == added.course) is some(at) {
-    prove courses_in(entries + [added]) == courses_in(entries)
     prove by_course(entries + [added])
       == by_course(entries).with_item_at(at, before + [added.attempt])
   } else {

@@ -62,9 +62,6 @@ pub proof fn record_is_as_given(terms: [Term]) {
     spec earlier = terms[..terms.size - 1]
     record_is_as_given(earlier)
     late_grades_add_no_attempt(record_of(earlier), last.resolved)
-    prove terms.flat_map(term => given_in(term))
-      == earlier.flat_map(term => given_in(term)) + given_in(last)
-    prove given_in(last).sum(entry => entry.attempt.credits.units) == last.given_units()
   }
 }
 

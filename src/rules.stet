@@ -134,9 +134,6 @@ pub proof fn impossible_is_final(
   claim end.earned < policy.program_credits or end.attempted > policy.credit_limit
   claim reassessed.spare_credits < 0
 
-  overall_is_of_record(policy, student, assessed)
-  overall_is_of_record(policy, later, reassessed)
-  prove later.terms[..student.terms.size] == student.terms
   lost_credits_stay_lost(later.terms, student.terms.size)
 }
 
@@ -165,7 +162,6 @@ pub proof fn credits_to_go_finish(
   overall_is_of_record(policy, student, assessed)
   overall_is_of_record(policy, later, reassessed)
   spec regraded = with_late_grades(record, next.resolved)
-  prove record_of(later.terms) == regraded + given_in(next)
   prove attempted_in(given_in(next)) == next.given_units()
   late_grades_win_nothing(record, next.resolved)
   new_passes_are_earned(regraded, given_in(next))
@@ -194,10 +190,7 @@ pub proof fn needed_results_give_good_standing(
   claim if reassessed.standing is :good { assessed.next_term.are_nearly_met_by(results) }
 
   overall_is_of_record(policy, student, assessed)
-  overall_is_of_record(policy, later, reassessed)
   prove record_of(later.terms) == record + given_in(next)
-  prove given_in(next).map(entry => entry.attempt) == next.own_attempts()
-  prove results.is_sum_of(next.own_attempts())
   letter_grades_are_all_graded(next, results)
   new_courses_add_up(
     record,
@@ -224,8 +217,6 @@ proof fn overall_is_of_record(policy: Policy, student: Student, assessed: Assess
   require assessed.is_of(policy, student)
 
   claim are_totals_of(assessed.overall(), record_of(student.terms), policy.repeats)
-
-  prove student.terms[..student.terms.size] == student.terms
 }
 
 proof fn study_is_as_given(policy: Policy, student: Student, assessed: Assessment) {
