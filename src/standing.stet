@@ -131,7 +131,8 @@ pub fn after_term(before: Standing, term: Totals, shortfalls: [Standard]) -> Dec
     next is some(rest) and rest.is_rest_of(plan, 1)
   }
 
-  // A term off uses up none of a probation.
+  // A term off changes no standing, but for the limit, and uses up none of a probation.
+  claim if not studied and not shortfalls.has(:credit_limit) { result.standing == before }
   claim if not studied and before is :probation(_) { result.standing == before }
 
   // Only an appeal starts probation, or keeps aid for a student who can't finish within the limit.
