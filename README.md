@@ -48,17 +48,33 @@ Everything in src/ but main.stet is the library, which does no input or output. 
 
 ## What's proved
 
-These hold for calls that return. Overflow is checked at run time, and would take hundreds of millions of courses for one student.
+These are proved of what `progress.assess` returns, for any policy and student. The numbers are those of the rules in NOTES.md, and [src/rules.stet](src/rules.stet) states each one.
 
-- A transcript's totals count every attempt as attempted, and earn each course's credits once.
-- No replay has two warning terms in a row, however many terms off lie between them.
-- Without an approved appeal, a suspension outlasts any number of terms off.
-- A student who meets the plan keeps aid, on the same targets, for every term that the plan covers.
-- After a term of study, a student is in good standing exactly when their totals meet every standard. One who was in good standing, and can still finish, keeps aid.
-- Finishing is called impossible exactly when no number of further passed credits would do it.
-- On a given load of new courses, the term GPA and the credits asked for are enough to meet the standards, and a hundredth less isn't. "Out of reach" means that no result is enough.
+1. Every course and transfer given is attempted exactly once, and a late grade adds no attempt. Each course earns its largest pass, and no more.
+2. A term of study on warning is never followed by another on warning, however many terms off lie between them.
+3. Without an approved appeal, a suspension outlasts any number of terms off.
+4. A student on probation who meets the approved plan keeps aid, on the same targets, in every term that it covers, until they're in good standing or another plan is approved.
+5. After a term of study, a student is in good standing exactly when their record so far meets every standard.
+6. Once finishing is called impossible, no later terms of any kind finish within the limit. Until then, passing the open incompletes and the credits to go, in new courses, does.
+7. If the next term is the stated load of new courses with letter grades, the results asked for end it in good standing, and a hundredth less of either doesn't. "Out of reach" means that no result does. This doesn't cover a term with a repeat, a transfer, a late grade, or a W, I, P or NP.
+
+And along the way:
+
+- Each review has its own term's name, appeal and course totals, the totals of the record up to then, and just the standards that those miss. The standing, the credits to go and to spare, and the needs come from the last review.
+- The totals are as "How it counts" says, including which of a repeat's grades are in the GPA. A late grade goes to the course's oldest open incomplete, and `assess` refuses a student exactly when there's none.
+- An appeal that's denied or not needed changes nothing, and only another approved plan replaces a plan.
+- A student in good standing who can still finish keeps aid for the next term. A term off changes no standing, unless the limit can't be kept.
+- Next term's load is the planned one, or else the usual one, cut to the room under the limit if there's some.
 - A rounded GPA or rate is below a threshold exactly when the real one is.
 
-## What's only tested
+## Where the proofs stop
 
-The proofs about standings and needs start from a student's totals. These are only tested: posting each term's courses, transfers, late grades and appeal; what a later appeal does to a plan; matching course names; the grades' values and which are in the GPA; how much incompletes may still earn; the comparisons with thresholds and plan targets; the reason given for a standing; choosing next term's load; and reading the JSON and writing the report. Besides examples, the totals and standings of 3,000 random students are compared with an independent model, and the built command is run on 20,000 students.
+They start at a `Policy` and a `Student`, and end at an `Assessment`. These are only tested:
+
+- Reading the JSON, writing the report, and the command. That includes printing "impossible" just when the credits to spare are negative.
+- Which names are the same course, what each grade is worth, and which grades pass. The claims share these with the code.
+- The reason given for a standing, and which of a plan's targets are named as missed.
+
+The proofs hold for calls that return. Overflow is checked at run time, and would take hundreds of millions of courses for one student. The ranges of the input's numbers, and that ids and term names are distinct, are checked at run time too.
+
+Besides examples, every review of 3,000 random students, with every grade and every reason, is compared with an independent model. Another test replays next terms on either side of the results asked for, and the built command is run on 20,000 students.
