@@ -2,8 +2,8 @@
 
 A library, with a small command, that replays a student's terms into a financial aid standing: good, warning, suspension or probation. It gives the reasons and the results needed next term, and spots when finishing within the credit limit has become impossible.
 
-    stet build
-    tmp/main examples/office.json
+    stet build src/aid-standing/main.stet -o tmp/aid-standing
+    tmp/aid-standing examples/office.json
 
 That reads [examples/office.json](examples/office.json) and prints [examples/office.txt](examples/office.txt). With no file, it reads standard input. It exits with 1 for a mistake in the records, and then reports on nobody, or with 2 if it can't read them.
 
@@ -44,11 +44,13 @@ There are three standards: the GPA, the completion rate, and being able to finis
 
 ## The library
 
-Everything in src/ but main.stet is the library, which does no input or output. `progress.assess(policy, student)` takes a `Policy` (src/policy.stet) and a `Student` (src/records.stet). It returns the standing, a review of each term and next term's needs, as data. `cohort.parse` reads the JSON, and `report.render` writes the text.
+A Stet program adds this folder with `stet add DIR college/aid_standing`, and then writes `import college/aid_standing`, as [test/caller.sh](test/caller.sh) does. [aid_standing.stet](aid_standing.stet) lists what it can use. The library does no input or output.
+
+`assess(policy, student)` takes a `Policy` (src/policy.stet) and a `Student` (src/records.stet). It returns the standing, a review of each term and next term's needs, as data. `parse` reads the JSON, and `render` writes the text.
 
 ## What's proved
 
-These are proved of what `progress.assess` returns, for any policy and student. The numbers are those of the rules in NOTES.md, and [src/rules.stet](src/rules.stet) states each one.
+These are proved of what `assess` returns, for any policy and student. The numbers are those of the rules in NOTES.md, and [src/rules.stet](src/rules.stet) states each one.
 
 1. Every course and transfer given is attempted exactly once, and a late grade adds no attempt. Each course earns its largest pass, and no more.
 2. A term of study on warning is never followed by another on warning, however many terms off lie between them.

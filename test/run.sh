@@ -1,6 +1,10 @@
 #!/bin/sh
 set -eu
 
+scratch=$(mktemp -d)
+trap 'rm -rf "$scratch"' EXIT
+cd "$scratch"
+
 # Runs the built program on a large college: 20,000 students with eight terms of five courses.
 # Every other student fails everything.
 awk 'BEGIN {

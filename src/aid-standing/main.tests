@@ -1,8 +1,8 @@
 // These tests run the real main on a simulated machine.
 import server/scenarios { CommandResult, run_command, start_command }
 
-const office: Str = embed "../examples/office.json"
-const office_report: Str = embed "../examples/office.txt"
+const office: Str = embed "../../examples/office.json"
+const office_report: Str = embed "../../examples/office.txt"
 
 fn with_tool(scene: fn()) {
   scenarios.run(main, autostart: false, files: [("office.json", office)], scene)

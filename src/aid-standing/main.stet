@@ -1,9 +1,7 @@
 // The command that drives the library: aid-standing [FILE]
+import aid_standing
 import cli
 import io
-import ./cohort
-import ./progress
-import ./report
 
 // Reports each student's aid standing, from a JSON file of a policy and records, or standard input.
 data Options { file: cli.FileOrDash? }
@@ -16,16 +14,16 @@ fn main() -> u8 {
     return io.report(2, "aid-standing: {e}")
   }
 
-  given = cohort.parse(source) catch e { return io.report(1, "aid-standing: {e}") }
+  given = aid_standing.parse(source) catch e { return io.report(1, "aid-standing: {e}") }
 
   // Nothing is printed until every record has been accepted, so a report is never missing anyone.
   var reports = List<Text>()
   for student in given.students {
-    assessment = progress.assess(given.policy, student) catch e {
+    assessment = aid_standing.assess(given.policy, student) catch e {
       return io.report(1, "aid-standing: student {student.id}: {e}")
     }
 
-    reports.push(report.render(given.policy, assessment))
+    reports.push(aid_standing.render(given.policy, assessment))
   }
 
   io.with_stdout(add => add(reports.join("\n"))) catch e {

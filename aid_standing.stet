@@ -1,0 +1,71 @@
+// Replays a student's terms into a financial aid standing. This is the module that callers import.
+pub module
+
+import json
+import ./src/cohort
+import ./src/grades
+import ./src/history
+import ./src/needs
+import ./src/policy as policies
+import ./src/posting
+import ./src/progress
+import ./src/records
+import ./src/repeats
+import ./src/report
+import ./src/standing
+import ./src/totals
+import ./src/units
+
+// Returns the standing, a review of each term and next term's needs.
+pub fn assess(policy: Policy, student: Student) -> Assessment fails NothingToResolve {
+  // A record is refused only for a late grade that has no incomplete to go to.
+  claim succeeds == posting.can_post(student.terms)
+
+  // The rules in src/rules.stet follow from this.
+  claim if succeeds { result.is_of(policy, student) }
+
+  progress.assess(policy, student)
+}
+
+// Reads a policy and its students from JSON, as README.md describes it.
+pub fn parse(source: [u8]) -> Cohort fails json.Error { cohort.parse(source) }
+
+// Writes an assessment for a person to read. The policy is the one that it was made under.
+pub fn render(policy: Policy, assessment: Assessment) -> Text { report.render(policy, assessment) }
+
+// What the office gives.
+pub type Cohort = cohort.Cohort
+pub type Students = cohort.Students
+pub type Policy = policies.Policy
+pub type RepeatRule = repeats.RepeatRule
+pub type Student = records.Student
+pub type Term = records.Term
+pub type CourseResult = records.CourseResult
+pub type Attempt = totals.Attempt
+pub type Transfer = records.Transfer
+pub type Resolution = records.Resolution
+pub type Name = records.Name
+pub type Grade = grades.Grade
+pub type FinalGrade = records.FinalGrade
+pub type Appeal = standing.Appeal
+pub type Plan = standing.Plan
+
+// What it gets back.
+pub type Assessment = progress.Assessment
+pub type TermReview = history.TermReview
+pub type Standing = standing.Standing
+pub type Reason = standing.Reason
+pub type Standard = policies.Standard
+pub type PlanTarget = standing.PlanTarget
+pub type Totals = totals.Totals
+pub type Needs = needs.Needs
+pub type NothingToResolve = history.NothingToResolve
+
+// The numbers in both.
+pub type Credits = units.Credits
+pub type GivenCredits = units.GivenCredits
+pub type Load = units.Load
+pub type GradePoints = units.GradePoints
+pub type Gpa = units.Gpa
+pub type Percent = units.Percent
+pub type TermCount = standing.TermCount
