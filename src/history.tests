@@ -65,3 +65,16 @@ test "a late grade needs an incomplete from an earlier term" {
 
   expect replay(usual, [term]) fails NothingToResolve { term: "1", course: "A" }
 }
+
+test "a graded lab with no credits doesn't take its course out of the GPA" {
+  term = Term {
+    name: "1",
+    courses: [
+      CourseResult { course: "CHEM 101", credits: 4, grade: :d },
+      CourseResult { course: "CHEM 101", credits: 0, grade: :d },
+    ],
+  }
+
+  reviews = replay(Policy { ..usual, repeats: each(:latest, :highest, :every_attempt) }, [term])
+  expect (reviews[0].overall.gpa(), reviews[0].after) == (1, :warning)
+}
