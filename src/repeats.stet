@@ -59,6 +59,11 @@ pub fn course_totals(attempts: [Attempt], rule: RepeatRule) -> Totals {
   claim result.earned.units + result.pending.units == earnable_units(attempts)
   claim result.has_gpa_of(gpa_attempts(attempts, rule))
 
+  // Whatever the rule, no repeat takes a course that was graded for credit out of the GPA.
+  claim every attempt in attempts {
+    if attempt.credits > 0 and attempt.grade.value is not none { result.graded > 0 }
+  }
+
   earned = earned_once(attempts)
   in_gpa = add_up(counted_in_gpa(attempts, rule))
   largest_incomplete = most_credits(attempts.filter(attempt => attempt.grade is :incomplete))
