@@ -24,7 +24,7 @@
 - Thresholds are compared exactly, and figures are shown rounded down. Two thirds meets 66.66 but not 66.67.
 - With no letter grades, there's no GPA to fall short with, overall or in a plan's term.
 - A is 4, and + or - is 0.3, but A+ is also 4. D- is the lowest pass.
-- Only a letter grade replaces another in the GPA. Under `highest`, a tie goes to the later attempt. Failing a repeat never takes back earned credits.
+- Only a letter grade with some credits replaces another in the GPA. Under `highest`, a tie goes to the later attempt. Failing a repeat never takes back earned credits.
 - A course whose credits differ between attempts earns its largest pass.
 - Course names match whatever their case and spacing, and a transfer of the same name is a repeat. A course that may earn credit again, such as an ensemble, needs a new name each time.
 - Next term's needs assume new courses with letter grades, as the report says, and that incompletes stay open. To see what a repeat would do, replay it as another term.

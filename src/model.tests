@@ -58,7 +58,7 @@ fn once(rows: [Row], grades: [Grade]) -> Int {
 
 fn is_replaced(rows: [Row], at: Int, value: Int, rule: RepeatRule) -> Bool {
   for other, row in rows {
-    if row.course != rows[at].course { continue }
+    if row.course != rows[at].course or row.credits == 0 { continue }
     rival = value_of(row.grade) else continue
     if rule is :latest and other > at { return true }
     if rule is :highest and (rival, other) > (value, at) { return true }

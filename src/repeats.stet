@@ -42,7 +42,7 @@ spec fn highest_at(letters: [Attempt]) -> Int {
 
 // The attempts at one course that are in the GPA.
 pub spec fn gpa_attempts(attempts: [Attempt], rule: RepeatRule) -> [Attempt] {
-  letters = attempts.filter(attempt => attempt.grade.value is not none)
+  letters = attempts.filter(attempt => attempt.grade.value is not none and attempt.credits > 0)
   if letters.is_empty() { return [] }
   match rule {
     :every_attempt => letters
@@ -96,11 +96,12 @@ pub fn add_up(attempts: [Attempt]) -> Totals {
   sum
 }
 
-// Only a letter grade replaces another, so withdrawing from a repeat doesn't erase an F.
+// Only a letter grade for credit replaces another, so neither withdrawing from a repeat nor a lab
+// with no credits erases an F.
 fn counted_in_gpa(attempts: [Attempt], rule: RepeatRule) -> List<Attempt> {
   claim result == gpa_attempts(attempts, rule)
 
-  var graded = attempts.filter(attempt => attempt.grade.value is not none)
+  var graded = attempts.filter(attempt => attempt.grade.value is not none and attempt.credits > 0)
   match rule {
     :every_attempt => return graded
     :highest => graded.sort_by(attempt => attempt.grade.value else panic("it has a letter grade"))
