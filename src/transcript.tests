@@ -18,6 +18,13 @@ test "another spelling of a course is still a repeat" {
     == Totals { attempted: 6, earned: 3, graded: 3, points: 12 }
 }
 
+test "a name that differs only by an invisible character is still a repeat" {
+  unseen = each("\u{200b}", "\u{feff}", "\u{ad}", "\u{2060}", "\u{200e}")
+  spelling = each("{unseen}MATH 101", "MATH{unseen} 101", "MATH 101{unseen}")
+  expect transcript_of([("MATH 101", :d), (spelling, :a)]).totals(:latest)
+    == Totals { attempted: 6, earned: 3, graded: 3, points: 12 }
+}
+
 test "only case and spacing are ignored in a course's name" {
   character = Char(u8(each(33..127)))
   expect course_key("Art {character}1") == CourseKey("art{character.lower_ascii()}1")
