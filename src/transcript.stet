@@ -8,16 +8,18 @@ import ./grades { Grade }
 import ./repeats { RepeatRule, course_totals, earned_once }
 import ./totals { Attempt, Totals }
 
-// What identifies a course. Case and spacing don't, or "math101" would earn "MATH 101" again.
+// What identifies a course. Case, spacing and invisible characters don't, or "math101" would earn
+// "MATH 101" again.
 pub type CourseKey = distinct Text
 
 pub fn course_key(name: Str) -> CourseKey {
-  var key = ""
-  for character in unicode.name_key(name).chars {
-    if not character.is_space() { key.push_char(character) }
+  var visible = ""
+  for character in name.chars {
+    if character.is_space() or unicode.is_default_ignorable(character) { continue }
+    visible.push_char(character)
   }
 
-  CourseKey(key)
+  CourseKey(unicode.name_key(visible))
 }
 
 pub type Transcript {

@@ -25,7 +25,7 @@ test "a name that differs only by an invisible character is still a repeat" {
     == Totals { attempted: 6, earned: 3, graded: 3, points: 12 }
 }
 
-test "only case and spacing are ignored in a course's name" {
+test "every visible character of a course's name counts, but for its case" {
   character = Char(u8(each(33..127)))
   expect course_key("Art {character}1") == CourseKey("art{character.lower_ascii()}1")
   expect course_key("ÉTÉ 1") == course_key("e\u{301}te\u{301}1")
