@@ -125,6 +125,15 @@ test "a student who earned every credit and went on past the limit isn't told th
   expect not report.contains("finish")
 }
 
+test "a student whose last credits are incomplete isn't reported as having finished" {
+  terms = [term_of("1", [("A", :a), ("B", :withdrawn), ("C", :incomplete)])]
+  short = Policy { ..usual, program_credits: 6 }
+  expect report_on(terms, Policy { ..short, credit_limit: 8 })
+    .contains("finishing within the limit of 8 is impossible")
+  expect report_on(terms, Policy { ..short, credit_limit: 9 })
+    .contains("Credits to go: 0 new and 3 incomplete, with 0 to spare under the limit of 9")
+}
+
 test "a name can't forge a line of the report" {
   student = Student { id: "ann\nbo", terms: [Term { name: "1\nbo" }] }
   expect not render(usual, assess(usual, student))
