@@ -7,6 +7,7 @@ import ./policy { Policy, Standard }
 import ./progress { assess }
 import ./records { CourseResult, Resolution, Student, Term, Transfer }
 import ./repeats { RepeatRule }
+import ./report { render }
 import ./standing { Appeal, Plan, Reason, Standing }
 import ./totals { Totals }
 import ./units { Credits, Gpa, GradePoints, Load, Percent }
@@ -274,6 +275,18 @@ fn draw_term(edit rng: Rng, number: Int, earlier: [Row]) -> Term {
   term
 }
 
+// Some terms, and a model that has their rows.
+fn draw_record(edit rng: Rng, count: Int) -> (List<Term>, Model) {
+  var terms = List<Term>(), model = Model {}
+  for number in 0..count {
+    term = draw_term(edit rng, number, model.rows)
+    model.begin(term)
+    terms.push(term)
+  }
+
+  (terms, model)
+}
+
 test "every term of 3,000 random students agrees with the model" {
   set_time_limit(120s)
   var reasons_seen = List<Reason>(), grades_seen = List<Grade>()
@@ -343,14 +356,9 @@ test "a next term with the results asked for ends in good standing, and one just
   set_time_limit(120s)
   var recovered = 0, fell_short = 0
   for seed in 0..3000 {
-    var rng = random.new(seed), model = Model {}, terms = List<Term>()
+    var rng = random.new(seed)
     policy = draw_policy(edit rng)
-    for number in 0..seed % 8 {
-      term = draw_term(edit rng, number, model.rows)
-      model.begin(term)
-      terms.push(term)
-    }
-
+    (terms, model) = draw_record(edit rng, seed % 8)
     next_load: Load? = if rng.below(2) == 0 {
       none
     } else {
@@ -375,4 +383,23 @@ test "a next term with the results asked for ends in good standing, and one just
   }
 
   expect recovered > 500 and fell_short > 500
+}
+
+test "a report gives every credit that's still to earn, and says when they can't all fit" {
+  set_time_limit(120s)
+  for seed in 0..1000 {
+    var rng = random.new(seed)
+    policy = draw_policy(edit rng)
+    (terms, model) = draw_record(edit rng, seed % 12)
+    report = render(policy, assess(policy, Student { id: "s", terms }))
+
+    sums = model.sums(policy)
+    unearned = max(policy.program_credits.units - sums.earned, 0)
+    outlook = report.cut_text("Credits to go:").1 else panic("every report has this line")
+    to_go = outlook.cut(',').0.words().filter_map(word => word.to_float()).sum()
+    expect (seed, to_go * 100.0) == (seed, F64(unearned))
+
+    is_impossible = unearned > 0 and shortest_finish(policy, sums) > policy.credit_limit.units
+    expect (seed, report.contains("impossible")) == (seed, is_impossible)
+  }
 }
