@@ -30,5 +30,5 @@
 - Next term's needs assume new courses with letter grades, as the report says, and that incompletes stay open. To see what a repeat would do, replay it as another term.
 - The results asked for are rounded up to a hundredth, so a term GPA of 2.455 may do where the report asks for 2.46.
 - With no `next_load`, the needs are for `usual_load`, or for the room left under the limit if there's some and it's less.
-- Earning all of the program's credits doesn't end aid by itself.
+- Earning all of the program's credits doesn't end aid by itself. A student who has them all and is past the limit is told that it was exceeded, and not that finishing is impossible.
 - Numbers have at most two decimal places, and a number of credits is from 0 to 10,000. Two students with one id, or two of a student's terms with one name, are refused.

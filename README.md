@@ -62,7 +62,7 @@ These are proved of what `assess` returns, for any policy and student. The numbe
 
 And along the way:
 
-- Each review has its own term's name, appeal and course totals, the totals of the record up to then, and just the standards that those miss. The standing, the credits to go and to spare, and the needs come from the last review.
+- Each review has its own term's name, appeal and course totals, the totals of the record up to then, and just the standards that those miss. The standing, the credits to earn, to go and to spare, and the needs come from the last review.
 - The totals are as "How it counts" says, including which of a repeat's grades are in the GPA. No repeat takes a course that was graded for credit out of it altogether. A late grade goes to the course's oldest open incomplete, and `assess` refuses a student exactly when there's none.
 - An appeal that's denied or not needed changes nothing, and only another approved plan replaces a plan.
 - A student in good standing who can still finish keeps aid for the next term. A term off changes no standing, unless the limit can't be kept.
@@ -73,7 +73,7 @@ And along the way:
 
 They start at a `Policy` and a `Student`, and end at an `Assessment`. These are only tested:
 
-- Reading the JSON, writing the report, and the command. That includes printing "impossible" just when the credits to spare are negative.
+- Reading the JSON, writing the report, and the command. That includes printing "impossible" just when the credits to spare are negative and some are still to be earned.
 - Which names are the same course, what each grade is worth, and which grades pass. The claims share these with the code.
 - The reason given for a standing, and which of a plan's targets are named as missed.
 

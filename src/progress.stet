@@ -11,9 +11,10 @@ import ./units { Credits }
 pub data Assessment {
   id: Text,
   terms: List<TermReview>,
-  standing: Standing,  // This decides next term's aid.
-  credits_to_go: Credits,
-  spare_credits: Credits,  // How many can go unearned. It's negative if finishing is impossible.
+  standing: Standing,        // This decides next term's aid.
+  credits_to_earn: Credits,  // What the program still needs, from new courses or open incompletes.
+  credits_to_go: Credits,    // The part of that which open incompletes can't supply.
+  spare_credits: Credits,    // How many can go unearned. It's negative if the limit can't be kept.
   next_term: Needs,
 }
 
@@ -28,6 +29,7 @@ pub spec fn Assessment.is_of(self, policy: Policy, student: Student) -> Bool {
   @id == student.id
     and is_replay(@terms, policy, student.terms)
     and @standing == (if @terms.is_empty() { :good } else { @terms[@terms.size - 1].after })
+    and @credits_to_earn.units == max(policy.program_credits.units - @overall().earned.units, 0)
     and @credits_to_go.units == finish - @overall().attempted.units
     and @spare_credits.units == policy.credit_limit.units - finish
     and needs.next_term(policy, @overall(), student.next_load) returns _
@@ -45,6 +47,7 @@ pub fn assess(policy: Policy, student: Student) -> Assessment {
     id: student.id,
     standing: standing_after(terms),
     terms,
+    credits_to_earn: max(policy.program_credits - overall.earned, 0),
     credits_to_go: policy.credits_to_go(overall),
     spare_credits: policy.spare_credits(overall),
     next_term: needs.next_term(policy, overall, student.next_load),

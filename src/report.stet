@@ -97,15 +97,21 @@ fn outlook(policy: Policy, assessment: Assessment) -> Text {
   limit = credits(policy.credit_limit)
   margin = if assessment.spare_credits >= 0 {
     "with {credits(assessment.spare_credits)} to spare under the limit of {limit}"
-  } else if assessment.credits_to_go == 0 {
+  } else if assessment.credits_to_earn == 0 {
     "but the limit of {limit} has been exceeded"
   } else {
     "and finishing within the limit of {limit} is impossible"
   }
 
-  var text = "Credits to go: {credits(assessment.credits_to_go)}, {margin}\n"
+  var text = "Credits to go: {remaining_credits(assessment)}, {margin}\n"
   if assessment.standing is :probation(some(plan)) { text.add(plan_targets(plan)) }
   text + needed_results(assessment.next_term)
+}
+
+fn remaining_credits(assessment: Assessment) -> Text {
+  to_go = credits(assessment.credits_to_go)
+  incomplete = assessment.credits_to_earn - assessment.credits_to_go
+  if incomplete > 0 { "{to_go} new and {credits(incomplete)} incomplete" } else { to_go }
 }
 
 fn plan_targets(plan: Plan) -> Text {
