@@ -1,6 +1,6 @@
 import ./grades { Grade }
 import ./progress { assess }
-import ./records { Student, Term }
+import ./records { Resolution, Student, Term }
 import ./samples { term_of, usual }
 
 const plan = Plan { min_gpa: 2.5, min_completion: 75, min_credits: 6, terms: 3 }
@@ -153,4 +153,15 @@ test "the report asks for letter grades, since its figures aren't enough without
   second = term_of("2", [("E", :b), ("F", :b), ("G", :b), ("H", fourth)])
   standing = assess(usual, Student { id: "ann", terms: [first, second] }).standing
   expect standing == if fourth is :b { Standing.good } else { :suspended }
+}
+
+test "the report rules out a late grade, since its figures aren't enough after one" {
+  first = term_of("1", [("A", :c), ("B", :incomplete)])
+  second = term_of("2", [("C", :c), ("D", :c), ("E", :c), ("F", :c)])
+  lapsed = Term { ..second, resolved: [Resolution { course: "B", grade: :f }] }
+  expect report_on([first, second]).starts_with("ann: good standing")
+  expect report_on([first, lapsed]).starts_with("ann: suspension")
+
+  expect report_on([first]).contains("Term GPA: at least 2.00")
+  expect report_on([first]).contains("no late grades")
 }
