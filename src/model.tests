@@ -403,3 +403,32 @@ test "a report gives every credit that's still to earn, and says when they can't
     expect (seed, report.contains("impossible")) == (seed, is_impossible)
   }
 }
+
+test "the results asked for are enough, whatever else happens that the report doesn't rule out" {
+  set_time_limit(120s)
+  var tried = 0
+  for seed in 0..1000 {
+    var rng = random.new(seed)
+    policy = draw_policy(edit rng)
+    (terms, model) = draw_record(edit rng, seed % 8)
+    now = assess(policy, Student { id: "s", terms })
+    gpa = now.next_term.term_gpa else continue
+    credits = now.next_term.credits_to_pass else continue
+
+    report = render(policy, now)
+    var next = draw_term(edit rng, terms.size, model.rows)
+    if report.contains("no late grades") { next.resolved = [] }
+    if report.contains("no transfers") { next.transfers = [] }
+
+    for results in terms_around(now.next_term) {
+      next.courses = results.courses
+      own = own_tally(next)
+      if not reaches(own, gpa, 0) or own.earned < credits.units { continue }
+      later = assess(policy, Student { id: "s", terms: terms + [next] })
+      expect (seed, later.standing) == (seed, :good)
+      tried += 1
+    }
+  }
+
+  expect tried > 500
+}
