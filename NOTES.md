@@ -27,7 +27,7 @@
 - Only a letter grade with some credits replaces another in the GPA. Under `highest`, a tie goes to the later attempt. Failing a repeat never takes back earned credits.
 - A course whose credits differ between attempts earns its largest pass.
 - Course names match whatever their case, spacing and invisible characters, and a transfer of the same name is a repeat. A course that may earn credit again, such as an ensemble, needs a new name each time.
-- Next term's needs assume new courses with letter grades, as the report says, and that incompletes stay open. To see what a repeat would do, replay it as another term.
+- Next term's needs assume new courses with letter grades, and no late grades or transfers, as the report says. To see what a repeat or a late grade would do, replay it as another term.
 - The results asked for are rounded up to a hundredth, so a term GPA of 2.455 may do where the report asks for 2.46.
 - With no `next_load`, the needs are for `usual_load`, or for the room left under the limit if there's some and it's less.
 - Earning all of the program's credits doesn't end aid by itself. A student who has them all and is past the limit is told that it was exceeded, and not that finishing is impossible.

@@ -25,6 +25,7 @@ ann: probation, eligible for aid next term
   To meet the standards next term, on a load of 8 new credits, all with letter grades:
     Term GPA: at least 2.03
     Credits to pass: at least 7.42
+    These assume no late grades and no transfers
 
 bo: suspension, not eligible for aid next term
   Term       Appeal  Aid  Attempted  Earned  GPA  Completion  Ended in
@@ -38,3 +39,4 @@ bo: suspension, not eligible for aid next term
   To meet the standards next term, on a load of 12 new credits, all with letter grades:
     Term GPA: at least 2.00
     Credits to pass: out of reach on this load
+    These assume no late grades and no transfers

@@ -1,5 +1,5 @@
 // The results that a student needs next term to meet the standards. They assume new courses with
-// letter grades, and that open incompletes stay open.
+// letter grades, no transfers, and that open incompletes stay open.
 import ./policy { Policy }
 import ./totals { Totals }
 import ./units { Credits, Gpa, Load, grade_points }

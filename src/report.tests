@@ -42,6 +42,7 @@ test "the report gives the standing, the reasons and the results needed" {
       To meet the standards next term, on a load of 12 new credits, all with letter grades:
         Term GPA: at least 1.75
         Credits to pass: at least 10.08
+        These assume no late grades and no transfers
 
     """
 }
@@ -143,10 +144,11 @@ test "a name can't forge a line of the report" {
 
 test "the report asks for letter grades, since its figures aren't enough without them" {
   first = term_of("1", [("A", :d), ("B", :d), ("C", :d), ("D", :d)])
-  expect report_on([first]).lines().last_items(3) == [
+  expect report_on([first]).lines().last_items(4) == [
     "  To meet the standards next term, on a load of 12 new credits, all with letter grades:",
     "    Term GPA: at least 3.00",
     "    Credits to pass: at least 4.08",
+    "    These assume no late grades and no transfers",
   ]
 
   fourth: Grade = each(:b, :withdrawn, :pass, :no_pass, :incomplete)
