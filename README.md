@@ -64,6 +64,7 @@ And along the way:
 
 - Each review has its own term's name, appeal and course totals, the totals of the record up to then, and just the standards that those miss. The standing, the credits to earn, to go and to spare, and the needs come from the last review.
 - The totals are as "How it counts" says, including which of a repeat's grades are in the GPA. No repeat takes a course that was graded for credit out of it altogether. A late grade goes to the course's oldest open incomplete, and `assess` refuses a student exactly when there's none.
+- The reason given for a standing is true of that term, and a plan's targets are listed as missed just when they were.
 - An appeal that's denied or not needed changes nothing, and only another approved plan replaces a plan.
 - A student in good standing who can still finish keeps aid for the next term. A term off changes no standing, unless the limit can't be kept.
 - Next term's load is the planned one, or else the usual one, cut to the room under the limit if there's some.
@@ -75,8 +76,8 @@ They start at a `Policy` and a `Student`, and end at an `Assessment`. These are 
 
 - Reading the JSON, writing the report, and the command. That includes printing "impossible" just when the credits to spare are negative and some are still to be earned.
 - Which names are the same course, what each grade is worth, and which grades pass. The claims share these with the code.
-- The reason given for a standing, and which of a plan's targets are named as missed.
+- Which reason is given when the credit limit and another both apply.
 
 The proofs hold for calls that return. Overflow is checked at run time, and would take hundreds of millions of courses for one student. The ranges of the input's numbers, and that ids and term names are distinct, are checked at run time too.
 
-Besides examples, every review of 3,000 random students, with every grade and every reason, is compared with an independent model. Another test replays next terms on either side of the results asked for, and the built command is run on 20,000 students.
+Besides examples, every review of 3,000 random students, with every grade and every reason, is compared with an independent model. Other tests replay next terms on either side of the results asked for, and check what random students' reports say about finishing. The built command is run on 20,000 students, and a new program adds the library and calls it.

@@ -50,6 +50,31 @@ pub type Reason =
   | plan_ended
   | sat_out
 
+// Whether it's true to tell a student this about their term.
+pub spec fn Reason.is_true_of(
+  self,
+  before: Standing,
+  term: Totals,
+  shortfalls: [Standard],
+) -> Bool {
+  studied = term.attempted > 0
+  is_short = studied and not shortfalls.is_empty()
+  match self {
+    :meets_standards => studied and shortfalls.is_empty()
+    :fell_short => is_short and before is :good
+    :cannot_finish => shortfalls.has(:credit_limit)
+    :short_after_warning => is_short and before is :warning
+    :short_after_probation => is_short and before is :probation(none)
+    :still_short => is_short and before is :suspended
+    :meets_plan =>
+      is_short and before is :probation(some(plan)) and plan.is_kept_in(term) and plan.terms != 1
+    :missed_plan => is_short and before is :probation(some(plan)) and not plan.is_kept_in(term)
+    :plan_ended =>
+      is_short and before is :probation(some(plan)) and plan.is_kept_in(term) and plan.terms == 1
+    :sat_out => not studied
+  }
+}
+
 pub data Decision { standing: Standing, reason: Reason }
 
 pub fn Standing.has_aid(self) -> Bool { self is not :suspended }
@@ -70,6 +95,9 @@ fn Plan.is_met_by(self, term: Totals) -> Bool {
 
 pub fn Plan.missed_targets(self, term: Totals) -> List<PlanTarget> {
   claim result.is_empty() == @is_kept_in(term)
+  claim result.has(:gpa) == not term.reaches_gpa(@min_gpa.units)
+  claim result.has(:completion) == not term.reaches_completion(@min_completion)
+  claim result.has(:credits) == (term.earned < @min_credits)
 
   var missed = List<PlanTarget>()
   if not term.meets_gpa(@min_gpa) { missed.push(:gpa) }
@@ -138,6 +166,10 @@ pub fn after_term(before: Standing, term: Totals, shortfalls: [Standard]) -> Dec
   // Only an appeal starts probation, or keeps aid for a student who can't finish within the limit.
   claim if result.standing is :probation(_) { before is :probation(_) }
   claim if shortfalls.has(:credit_limit) { result.standing is :suspended | :probation(_) }
+
+  // The reason given is true, and sitting out is never the reason for a change.
+  claim result.reason.is_true_of(before, term, shortfalls)
+  claim if result.reason is :sat_out { result.standing == before }
 
   // The limit applies even in a term off, when a late grade can put finishing out of reach.
   if before is :good | :warning and shortfalls.has(:credit_limit) { return suspend(:cannot_finish) }
