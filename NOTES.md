@@ -1,10 +1,16 @@
 # Notes
 
 ## Open questions
-- **Does a plan outrank the credit limit?** Here it does. A student who meets the plan keeps aid even when finishing within the limit has become impossible, and the report says that it has.
+- **Does a plan outrank the credit limit?** Here it does. A student who meets the plan keeps aid even when finishing within the limit has become impossible, and the report says that it has. So a plan with no number of terms can pay far past the limit.
 - **What happens when a plan runs out?** A plan may give a number of terms, and pays for that many. A student who meets it to the end but is still below the standards is then suspended, and needs a new appeal. A plan with no number never runs out.
-- **Does sitting out use up a warning?** Here it doesn't. A warning term is one that the student attends, so the warning waits for their return, and so does probation.
+- **Does sitting out use up a warning?** Here it doesn't. A warning term is one that the student attends, so the warning waits for their return, and so does probation. The report shows the terms off as ending in warning too.
 - **May late grades or transfers clear a suspension during a term off?** Here they don't, even if they bring the student up to the standards. It takes an approved appeal, or a term attended.
+- **Is withdrawing from everything the same as sitting out?** Here it isn't. So a suspended student whose transfers bring them up to the standards is restored by enrolling in one credit and withdrawing. The alternative is to require a completed course.
+- **Does a plan outlive a return to good standing?** Here it doesn't. A student who recovers early and then slips is warned and suspended, even if every term met the plan. The alternative is to keep the plan for all of its terms.
+- **What should an appeal do if it's approved before a suspension?** Here it does nothing, though the report shows it as approved. So one that's entered on the term being appealed, and not the next, leaves the student suspended. It could be refused as a mistake, or held for the next term.
+- **Is a course that's listed twice in one term a repeat?** Here it is, so under `latest`, the order of the two rows can decide a standing. It could be refused, or counted as two courses.
+- **May a repeat with fewer credits replace a whole grade?** Here it does, so failing a half-credit repeat of a failed four-credit course raises the GPA. The alternative is to replace only as many credits as were repeated.
+- **Does finishing take the minimum GPA?** Here it takes only the credits. A student whose GPA can't recover within the limit is warned as usual, and isn't told that finishing is impossible.
 
 ## Rules that must always hold
 1. A repeated course adds attempted credits every time, but earned credits only once.
@@ -31,4 +37,4 @@
 - The results asked for are rounded up to a hundredth, so a term GPA of 2.455 may do where the report asks for 2.46.
 - With no `next_load`, the needs are for `usual_load`, or for the room left under the limit if there's some and it's less.
 - Earning all of the program's credits doesn't end aid by itself. A student who has them all and is past the limit is told that it was exceeded, and not that finishing is impossible.
-- Numbers have at most two decimal places, and a number of credits is from 0 to 10,000. Two students with one id, or two of a student's terms with one name, are refused.
+- Numbers have at most two decimal places, and a number of credits is from 0 to 10,000. Two students with one id, or two of a student's terms with one name, are refused. Those are compared exactly as they're spelled.

@@ -5,7 +5,7 @@ A library, with a small command, that replays a student's terms into a financial
     stet build src/aid-standing/main.stet -o tmp/aid-standing
     tmp/aid-standing examples/office.json
 
-That reads [examples/office.json](examples/office.json) and prints [examples/office.txt](examples/office.txt). With no file, it reads standard input. It exits with 1 for a mistake in the records, and then reports on nobody, or with 2 if it can't read them.
+That reads [examples/office.json](examples/office.json) and prints [examples/office.txt](examples/office.txt). With no file, it reads standard input. It exits with 1 for a mistake in the records, and then reports on nobody, with 2 if it can't read them, or with 3 if it can't write the whole report.
 
 ## The input
 
@@ -57,7 +57,7 @@ These are proved of what `assess` returns, for any policy and student. The numbe
 3. Without an approved appeal, a suspension outlasts any number of terms off.
 4. A student on probation who meets the approved plan keeps aid, on the same targets, in every term that it covers, until they're in good standing or another plan is approved.
 5. After a term of study, a student is in good standing exactly when their record so far meets every standard.
-6. Once finishing is called impossible, no later terms of any kind finish within the limit. Until then, passing the open incompletes and the credits to go, in new courses, does.
+6. Once the credits to spare are negative, no later terms of any kind end with the program's credits earned within the limit. Until then, passing the open incompletes and the credits to go, in new courses, does.
 7. If the next term is the stated load of new courses with letter grades, the results asked for end it in good standing, and a hundredth less of either doesn't. "Out of reach" means that no result does. This doesn't cover a term with a repeat, a transfer, a late grade, or a W, I, P or NP.
 
 And along the way:
