@@ -1,5 +1,6 @@
 import ./records { CourseResult, Resolution, Transfer }
-import ./samples { term_of, usual }
+import ./repeats { RepeatRule }
+import ./samples { term_of, term_with, usual }
 import ./standing { Plan }
 
 fn reasons(terms: [Term], policy: Policy = usual) -> List<Reason> {
@@ -77,4 +78,17 @@ test "a graded lab with no credits doesn't take its course out of the GPA" {
 
   reviews = replay(Policy { ..usual, repeats: each(:latest, :highest, :every_attempt) }, [term])
   expect (reviews[0].overall.gpa(), reviews[0].after) == (1, :warning)
+}
+
+test "failing a small repeat of a failed course doesn't restore good standing" {
+  repeats = each(RepeatRule.all)
+  reviews = replay(Policy { ..usual, repeats }, [
+    term_with("Fall", [("ENG", 6, :c_plus), ("HIS", 6, :c_plus), ("MATH", 4, :f)]),
+    term_with("Spring", [("MATH", 1, :f)]),
+  ])
+  expect (reviews[0].overall.gpa(), reviews[0].after) == (1.72, :warning)
+
+  spring = reviews[1]
+  expect (spring.after, spring.overall.attempted, spring.overall.earned) == (:suspended, 17, 12)
+  expect spring.overall.gpa() == if repeats is :every_attempt { 1.62 } else { 1.72 }
 }
