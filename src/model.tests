@@ -432,3 +432,46 @@ test "the results asked for are enough, whatever else happens that the report do
 
   expect tried > 500
 }
+
+// The term as it would be without one of its Fs, for each of them. A late F becomes a withdrawal.
+fn with_one_less_failure(term: Term) -> List<Term> {
+  var versions = List<Term>()
+  for at, taken in term.courses {
+    if taken.grade is not :f { continue }
+    versions.push(Term { ..term, courses: term.courses[..at] + term.courses[at + 1..] })
+  }
+
+  for at, late in term.resolved {
+    if late.grade is not :f { continue }
+    var version = term
+    version.resolved[at].grade = :withdrawn
+    versions.push(version)
+  }
+
+  versions
+}
+
+test "no F, on time or late, leaves a GPA higher in any term than it would be without it" {
+  set_time_limit(120s)
+  var tried = 0
+  for seed in 0..1000 {
+    var rng = random.new(seed)
+    policy = draw_policy(edit rng)
+    (terms, _) = draw_record(edit rng, 8)
+    failed = assess(policy, Student { id: "s", terms })
+
+    for at, term in terms {
+      for version in with_one_less_failure(term) {
+        var spared = Student { id: "s", terms }
+        spared.terms[at] = version
+        for number, review in assess(policy, spared).terms {
+          expect (failed.terms[number].overall.gpa() else 0) <= (review.overall.gpa() else 0)
+        }
+
+        tried += 1
+      }
+    }
+  }
+
+  expect tried > 1000
+}

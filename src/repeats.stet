@@ -59,9 +59,9 @@ pub fn course_totals(attempts: [Attempt], rule: RepeatRule) -> Totals {
   claim result.earned.units + result.pending.units == earnable_units(attempts)
   claim result.has_gpa_of(gpa_attempts(attempts, rule))
 
-  // Whatever the rule, no repeat takes a course that was graded for credit out of the GPA.
+  // Whatever the rule, no repeat takes any of a course's graded credits out of the GPA.
   claim every attempt in attempts {
-    if attempt.credits > 0 and attempt.grade.value is not none { result.graded > 0 }
+    if attempt.grade.value is not none { result.graded >= attempt.credits }
   }
 
   earned = earned_once(attempts)
