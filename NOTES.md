@@ -9,7 +9,6 @@
 - **Does a plan outlive a return to good standing?** Here it doesn't. A student who recovers early and then slips is warned and suspended, even if every term met the plan. The alternative is to keep the plan for all of its terms.
 - **What should an appeal do if it's approved before a suspension?** Here it does nothing, though the report shows it as approved. So one that's entered on the term being appealed, and not the next, leaves the student suspended. It could be refused as a mistake, or held for the next term.
 - **Is a course that's listed twice in one term a repeat?** Here it is, so under `latest`, the order of the two rows can decide a standing. It could be refused, or counted as two courses.
-- **May a repeat with fewer credits replace a whole grade?** Here it does, so failing a half-credit repeat of a failed four-credit course raises the GPA. The alternative is to replace only as many credits as were repeated.
 - **Does finishing take the minimum GPA?** Here it takes only the credits. A student whose GPA can't recover within the limit is warned as usual, and isn't told that finishing is impossible.
 
 ## Rules that must always hold
@@ -20,6 +19,7 @@
 5. A student who ends a term of study meeting every standard is in good standing, and nobody else who studied that term is.
 6. A student is told that finishing within the credit limit is impossible as soon as it is, and never before.
 7. A student who gets the results that the report asks for meets the standards, and it asks for no more than that takes.
+8. Failing a course never raises a student's GPA.
 
 ## Other rules
 - A term with no credits of its own courses is a term off. A term of withdrawals is a term of study.
@@ -30,7 +30,8 @@
 - Thresholds are compared exactly, and figures are shown rounded down. Two thirds meets 66.66 but not 66.67.
 - With no letter grades, there's no GPA to fall short with, overall or in a plan's term.
 - A is 4, and + or - is 0.3, but A+ is also 4. D- is the lowest pass.
-- Only a letter grade with some credits replaces another in the GPA. Under `highest`, a tie goes to the later attempt. Failing a repeat never takes back earned credits.
+- Under `latest` and `highest`, a course's letter grades are ranked, latest first or highest first. Each counts in the GPA with the credits by which it exceeds the largest one ahead of it, so a course weighs as much as its largest attempt with a letter grade.
+- Failing a repeat never takes back earned credits.
 - A course whose credits differ between attempts earns its largest pass.
 - Course names match whatever their case, spacing and invisible characters, and a transfer of the same name is a repeat. A course that may earn credit again, such as an ensemble, needs a new name each time.
 - Next term's needs assume new courses with letter grades, and no late grades or transfers, as the report says. To see what a repeat or a late grade would do, replay it as another term.

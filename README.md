@@ -26,7 +26,7 @@ One JSON file has a program's `policy` and its `students`. Fields marked ? are o
 
 | | GPA | Completion (earned ÷ attempted) | Credit limit |
 |-|-|-|-|
-| Repeat | as `repeats` says | attempted every time, earned once | counts every time |
+| Repeat | as `repeats` says, but it replaces only as many credits as it has | attempted every time, earned once | counts every time |
 | Incomplete | left out | attempted, not earned | counts, but may still be earned |
 | W or NP | left out | attempted, not earned | counts |
 | Transfer or P | left out | attempted and earned | counts |
@@ -63,7 +63,7 @@ These are proved of what `assess` returns, for any policy and student. The numbe
 And along the way:
 
 - Each review has its own term's name, appeal and course totals, the totals of the record up to then, and just the standards that those miss. The standing, the credits to earn, to go and to spare, and the needs come from the last review.
-- The totals are as "How it counts" says, including which of a repeat's grades are in the GPA. No repeat takes a course that was graded for credit out of it altogether. A late grade goes to the course's oldest open incomplete, and `assess` refuses a student exactly when there's none.
+- The totals are as "How it counts" says, including how many credits each of a repeat's grades has in the GPA. No course weighs less in it than its largest attempt with a letter grade. A late grade goes to the course's oldest open incomplete, and `assess` refuses a student exactly when there's none.
 - The reason given for a standing is true of that term, and a plan's targets are listed as missed just when they were.
 - An appeal that's denied or not needed changes nothing, and only another approved plan replaces a plan.
 - A student in good standing who can still finish keeps aid for the next term. A term off changes no standing, unless the limit can't be kept.

@@ -1,7 +1,7 @@
 // What the claims mean by a student's record: a plain list of attempts, and what it adds up to.
 // None of this runs.
 import ./grades { Grade }
-import ./repeats { RepeatRule, earnable_units, earned_units, gpa_attempts }
+import ./repeats { RepeatRule, earnable_units, earned_units, gpa_points, gpa_units }
 import ./totals { Attempt, Totals, graded_units, point_units }
 import ./transcript { CourseKey }
 
@@ -33,8 +33,8 @@ pub spec fn are_totals_of(totals: Totals, entries: [Entry], rule: RepeatRule) ->
     and totals.earned.units == courses.sum(attempts => earned_units(attempts))
     and totals.earned.units + totals.pending.units
       == courses.sum(attempts => earnable_units(attempts))
-    and totals.graded.units == courses.sum(attempts => graded_units(gpa_attempts(attempts, rule)))
-    and totals.points.units == courses.sum(attempts => point_units(gpa_attempts(attempts, rule)))
+    and totals.graded.units == courses.sum(attempts => gpa_units(attempts, rule))
+    and totals.points.units == courses.sum(attempts => gpa_points(attempts, rule))
 }
 
 pub spec fn by_course(entries: [Entry]) -> [[Attempt]] {
@@ -165,6 +165,17 @@ proof fn lone_attempts_add_up(attempts: [Attempt], rule: RepeatRule) {
       + attempts
         .filter(attempt => attempt.grade is :incomplete)
         .sum(attempt => attempt.credits.units)
-  claim courses.sum(course => graded_units(gpa_attempts(course, rule))) == graded_units(attempts)
-  claim courses.sum(course => point_units(gpa_attempts(course, rule))) == point_units(attempts)
+  claim courses.sum(course => gpa_units(course, rule)) == graded_units(attempts)
+  claim courses.sum(course => gpa_points(course, rule)) == point_units(attempts)
+
+  if attempts.last() is some(last) {
+    lone_attempts_add_up(attempts[..attempts.size - 1], rule)
+    prove courses == each_alone(attempts[..attempts.size - 1]) + [alone(last)]
+    lone_grade_counts_in_full(last, rule)
+  }
+}
+
+proof fn lone_grade_counts_in_full(attempt: Attempt, rule: RepeatRule) {
+  claim gpa_units(alone(attempt), rule) == graded_units([attempt])
+  claim gpa_points(alone(attempt), rule) == point_units([attempt])
 }

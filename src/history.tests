@@ -92,3 +92,21 @@ test "failing a small repeat of a failed course doesn't restore good standing" {
   expect (spring.after, spring.overall.attempted, spring.overall.earned) == (:suspended, 17, 12)
   expect spring.overall.gpa() == if repeats is :every_attempt { 1.62 } else { 1.72 }
 }
+
+test "a repeat replaces only as many credits as it has" {
+  repeats: RepeatRule = each(:latest, :highest)
+  reviews = replay(Policy { ..usual, repeats }, [
+    term_with("1", [("MATH", 4, :d)]),
+    term_with("2", [("MATH", 3, :a)]),
+    term_with("3", [("MATH", 1, :c)]),
+  ])
+  expect reviews[0].overall.gpa() == 1 and reviews[1].overall.gpa() == 3.25
+  expect reviews[2].overall.gpa() == if repeats is :latest { 2.75 } else { 3.25 }
+  expect reviews[2].overall.attempted == 8 and reviews[2].overall.earned == 4
+}
+
+test "a larger repeat with a lower grade counts at least for its extra credits" {
+  terms = [term_with("1", [("MATH", 3, :b)]), term_with("2", [("MATH", 4, :d)])]
+  expect replay(usual, terms)[1].overall.gpa() == 1
+  expect replay(Policy { ..usual, repeats: :highest }, terms)[1].overall.gpa() == 2.5
+}

@@ -57,24 +57,27 @@ fn once(rows: [Row], grades: [Grade]) -> Int {
   held.values().sum()
 }
 
-fn is_replaced(rows: [Row], at: Int, value: Int, rule: RepeatRule) -> Bool {
+// The credits of the row that no other row has replaced.
+fn credits_left(rows: [Row], at: Int, value: Int, rule: RepeatRule) -> Int {
+  var left = rows[at].credits
   for other, row in rows {
-    if row.course != rows[at].course or row.credits == 0 { continue }
+    if row.course != rows[at].course { continue }
     rival = value_of(row.grade) else continue
-    if rule is :latest and other > at { return true }
-    if rule is :highest and (rival, other) > (value, at) { return true }
+    if (rule is :latest and other > at) or (rule is :highest and (rival, other) > (value, at)) {
+      left = min(left, rows[at].credits - row.credits)
+    }
   }
 
-  false
+  max(left, 0)
 }
 
 fn tally(rows: [Row], rule: RepeatRule) -> Tally {
   var graded = 0, points = 0
   for at, row in rows {
     value = value_of(row.grade) else continue
-    if is_replaced(rows, at, value, rule) { continue }
-    graded += row.credits
-    points += row.credits * value
+    credits = credits_left(rows, at, value, rule)
+    graded += credits
+    points += credits * value
   }
 
   Tally {

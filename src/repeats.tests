@@ -30,12 +30,12 @@ test "incompletes are pending only as far as they could add to what's earned" {
   expect repeated([:d, :incomplete], :latest).pending == 0
 }
 
-test "a course whose credits changed earns its largest pass, and a tied grade goes to the later" {
+test "a course whose credits changed earns its largest pass, and weighs as its largest grade" {
   attempts = [
     Attempt { credits: 4, grade: :c },
     Attempt { credits: 3, grade: :c },
     Attempt { credits: 5, grade: :f },
   ]
   expect course_totals(attempts, :highest)
-    == Totals { attempted: 12, earned: 4, graded: 3, points: 6 }
+    == Totals { attempted: 12, earned: 4, graded: 5, points: 8 }
 }
