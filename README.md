@@ -59,6 +59,7 @@ These are proved of what `assess` returns, for any policy and student. The numbe
 5. After a term of study, a student is in good standing exactly when their record so far meets every standard.
 6. Once the credits to spare are negative, no later terms of any kind end with the program's credits earned within the limit. Until then, passing the open incompletes and the credits to go, in new courses, does.
 7. If the next term is the stated load of new courses with letter grades, the results asked for end it in good standing, and a hundredth less of either doesn't. "Out of reach" means that no result does. This doesn't cover a term with a repeat, a transfer, a late grade, or a W, I, P or NP.
+8. A term whose only letter grades are Fs, on time or late, never raises the GPA. Whatever else a term has, failing one more course never ends it with a higher GPA.
 
 And along the way:
 

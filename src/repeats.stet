@@ -33,13 +33,15 @@ spec fn grades_unit(attempt: Attempt, unit: Int) -> Bool {
   attempt.grade.value is not none and unit < attempt.credits.units
 }
 
-spec fn latest_value(attempts: [Attempt], unit: Int) -> Int {
+pub spec fn latest_value(attempts: [Attempt], unit: Int) -> Int {
+  claim 0 <= result <= highest_value(attempts, unit)
+
   last = attempts.last() else return 0
   if grades_unit(last, unit) { return value_of(last) }
   latest_value(attempts[..attempts.size - 1], unit)
 }
 
-spec fn highest_value(attempts: [Attempt], unit: Int) -> Int {
+pub spec fn highest_value(attempts: [Attempt], unit: Int) -> Int {
   claim result == 0
     or any attempt in attempts { grades_unit(attempt, unit) and value_of(attempt) == result }
   claim every attempt in attempts {

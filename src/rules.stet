@@ -1,5 +1,6 @@
 // The rules in NOTES.md, proved of what `assess` returns for a student's record. None of this runs.
 import ./entries { attempts_in, courses_in, are_new, are_totals_of, new_courses_add_up }
+import ./failures { failures_gain_nothing, has_no_points, late_failures_gain_nothing }
 import ./history { TermReview, no_two_warning_terms, plan_keeps_aid, suspension_outlasts_terms_off }
 import ./lost_credits {
   attempted_in, late_grades_win_nothing, lost_credits_stay_lost, new_passes_are_earned,
@@ -8,7 +9,7 @@ import ./needs { needs_are_exact }
 import ./policy { Policy }
 import ./posting { given_in, record_is_as_given, record_of, with_late_grades }
 import ./progress { Assessment }
-import ./records { Student, Term }
+import ./records { CourseResult, Student, Term }
 import ./repeats { earned_units }
 import ./standing { Plan }
 import ./totals { Totals }
@@ -202,6 +203,63 @@ pub proof fn needed_results_give_good_standing(
   )
   needs_are_exact(policy, student.next_load, assessed.overall(), results, reassessed.overall())
   good_standing_is_earned(policy, later, reassessed, student.terms.size)
+}
+
+// Rule 8. A term whose only letter grades are Fs, on time or late, doesn't raise the GPA.
+pub proof fn failed_term_never_raises_gpa(
+  policy: Policy,
+  student: Student,
+  assessed: Assessment,
+  at: Size,
+) {
+  require assessed.is_of(policy, student), 0 < at < student.terms.size
+
+  spec term = student.terms[at]
+
+  require every taken in term.courses { has_no_points(taken.grade) }
+  require every late in term.resolved { has_no_points(late.grade) }
+
+  claim gpa_is_no_higher(assessed.terms[at].overall, assessed.terms[at - 1].overall)
+
+  spec record = record_of(student.terms[..at])
+  prove record_of(student.terms[..at + 1])
+    == with_late_grades(record, term.resolved) + given_in(term)
+  late_failures_gain_nothing(record, term.resolved, policy.repeats)
+  failures_gain_nothing(with_late_grades(record, term.resolved), given_in(term), policy.repeats)
+}
+
+// Rule 8. Whatever else a term has, failing one more course doesn't end it with a higher GPA.
+pub proof fn failed_course_never_raises_gpa(
+  policy: Policy,
+  student: Student,
+  assessed: Assessment,
+  failed: CourseResult,
+  other: Student,
+  reassessed: Assessment,
+) {
+  require not student.terms.is_empty(), failed.grade is :f
+
+  spec last = student.terms.size - 1
+  spec term = student.terms[last]
+
+  require other.terms.size == student.terms.size, other.terms[..last] == student.terms[..last]
+  require other.terms[last].courses == term.courses + [failed]
+  require other.terms[last].resolved == term.resolved, other.terms[last].transfers == term.transfers
+  require assessed.is_of(policy, student), reassessed.is_of(policy, other)
+
+  claim gpa_is_no_higher(reassessed.overall(), assessed.overall())
+
+  overall_is_of_record(policy, student, assessed)
+  overall_is_of_record(policy, other, reassessed)
+  spec added = given_in(other.terms[last])[given_in(term).size..]
+  prove given_in(other.terms[last]) == given_in(term) + added
+  prove record_of(other.terms) == record_of(student.terms) + added
+  failures_gain_nothing(record_of(student.terms), added, policy.repeats)
+}
+
+// There are no more grade points, over at least as many credits.
+spec fn gpa_is_no_higher(after: Totals, before: Totals) -> Bool {
+  after.points <= before.points and after.graded >= before.graded
 }
 
 proof fn letter_grades_are_all_graded(term: Term, results: Totals) {
