@@ -110,3 +110,21 @@ test "a larger repeat with a lower grade counts at least for its extra credits" 
   expect replay(usual, terms)[1].overall.gpa() == 1
   expect replay(Policy { ..usual, repeats: :highest }, terms)[1].overall.gpa() == 2.5
 }
+
+test "a late grade goes to the course and then to its lab, whichever is listed first" {
+  var fall = term_with("Fall", [("CHEM", 0, :incomplete), ("CHEM", 4, :incomplete)])
+  if each(false, true) { fall.courses.reverse() }
+  reviews = replay(usual, [
+    fall,
+    Term {
+      ..term_of("Spring", [("ENG", :c)]),
+      resolved: [Resolution { course: "CHEM", grade: :b }],
+    },
+    Term { name: "Summer", resolved: [Resolution { course: "CHEM", grade: :pass }] },
+  ])
+
+  spring = reviews[1]
+  expect (spring.after, spring.overall.attempted, spring.overall.earned) == (:good, 7, 7)
+  expect spring.overall.gpa() == 2.57
+  expect (reviews[2].after, reviews[2].overall) == (:good, spring.overall)
+}
