@@ -4,7 +4,7 @@ import ./entries {
   Entry, are_totals_of, attempts_in, by_course, courses_in, open_at, adding_changes_one_course,
   late_grade_changes_one_course, late_grade_adds_no_attempt, with_late_grade,
 }
-import ./grades { Grade }
+import ./records { FinalGrade }
 import ./repeats { RepeatRule, course_totals, earned_once }
 import ./totals { Attempt, Totals }
 
@@ -38,6 +38,10 @@ spec fn Transcript.attempts_at(self, course: CourseKey) -> [Attempt] {
   if @courses.has(course) { @courses[course] } else { [] }
 }
 
+spec fn Transcript.open_for_credit(self, course: CourseKey) -> Int {
+  @attempts_at(course).count(attempt => attempt.grade is :incomplete and attempt.credits > 0)
+}
+
 pub fn Transcript.add(edit self, course: CourseKey, attempt: Attempt) {
   claim @entries == old @entries + [Entry { course, attempt }]
 
@@ -53,9 +57,12 @@ pub fn Transcript.add(edit self, course: CourseKey, attempt: Attempt) {
 }
 
 // Gives the course's oldest open incomplete its final grade. Returns false if there's none.
-pub fn Transcript.resolve(edit self, course: CourseKey, grade: Grade) -> Bool {
+pub fn Transcript.resolve(edit self, course: CourseKey, grade: FinalGrade) -> Bool {
   claim result == (open_at(old @entries, course) is not none)
   claim @entries == with_late_grade(old @entries, course, grade)
+
+  // While any of the course's credits are waiting for a grade, this one isn't wasted.
+  claim @open_for_credit(course) == max((old self).open_for_credit(course) - 1, 0)
 
   proof late_grade_changes_one_course(@entries, course, grade)
   proof late_grade_adds_no_attempt(@entries, course, grade)

@@ -1,3 +1,5 @@
+import ./grades { Grade }
+
 fn transcript_of(results: [(Str, Grade)]) -> Transcript {
   var transcript = Transcript()
   for (course, grade) in results {
