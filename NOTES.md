@@ -24,7 +24,7 @@
 ## Other rules
 - A term with no credits of its own courses is a term off. A term of withdrawals is a term of study.
 - A term off leaves the standing alone, except that a student in good standing or on warning is suspended if a late grade or a transfer means that the limit can't be kept.
-- A late grade counts from the term that posts it, and earlier standings aren't rewritten. It goes to the course's oldest open incomplete. Incompletes never lapse by themselves.
+- A late grade counts from the term that posts it, and earlier standings aren't rewritten. It goes to the course's oldest open incomplete that has credits, and to the oldest without only when no open one has any. Incompletes never lapse by themselves.
 - An approved appeal with a plan replaces the plan of a student on probation. Otherwise, an appeal matters only to a suspended student.
 - A passed repeat counts toward a plan's targets, even if its credits were already earned.
 - Thresholds are compared exactly, and figures are shown rounded down. Two thirds meets 66.66 but not 66.67.

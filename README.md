@@ -64,7 +64,7 @@ These are proved of what `assess` returns, for any policy and student. The numbe
 And along the way:
 
 - Each review has its own term's name, appeal and course totals, the totals of the record up to then, and just the standards that those miss. The standing, the credits to earn, to go and to spare, and the needs come from the last review.
-- The totals are as "How it counts" says, including how many credits each of a repeat's grades has in the GPA. No course weighs less in it than its largest attempt with a letter grade. A late grade goes to the course's oldest open incomplete, and `assess` refuses a student exactly when there's none.
+- The totals are as "How it counts" says, including how many credits each of a repeat's grades has in the GPA. No course weighs less in it than its largest attempt with a letter grade. A late grade goes to the course's oldest open incomplete with credits, or else its oldest without, and `assess` refuses a student exactly when there's neither.
 - The reason given for a standing is true of that term, and a plan's targets are listed as missed just when they were.
 - An appeal that's denied or not needed changes nothing, and only another approved plan replaces a plan.
 - A student in good standing who can still finish keeps aid for the next term. A term off changes no standing, unless the limit can't be kept.

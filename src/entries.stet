@@ -41,9 +41,21 @@ pub spec fn by_course(entries: [Entry]) -> [[Attempt]] {
   courses_in(entries).map(course => attempts_in(entries, course))
 }
 
-// Where the course's oldest open incomplete is.
+// Which of a course's attempts gets a late grade: its oldest open incomplete with credits, or else
+// its oldest without.
+pub spec fn open_attempt(attempts: [Attempt]) -> Int? {
+  attempts.find_where(attempt => is_open(attempt, 1))
+    else attempts.find_where(attempt => is_open(attempt, 0))
+}
+
+// Where that attempt is in the whole record.
 pub spec fn open_at(entries: [Entry], course: CourseKey) -> Int? {
-  entries.find_where(entry => entry.course == course and entry.attempt.grade is :incomplete)
+  entries.find_where(entry => entry.course == course and is_open(entry.attempt, 1))
+    else entries.find_where(entry => entry.course == course and is_open(entry.attempt, 0))
+}
+
+spec fn is_open(attempt: Attempt, min_units: Int) -> Bool {
+  attempt.grade is :incomplete and attempt.credits.units >= min_units
 }
 
 pub spec fn with_late_grade(entries: [Entry], course: CourseKey, grade: Grade) -> [Entry] {
@@ -72,7 +84,7 @@ pub proof fn late_grade_adds_no_attempt(entries: [Entry], course: CourseKey, gra
 pub proof fn late_grade_changes_one_course(entries: [Entry], course: CourseKey, grade: Grade) {
   spec changed = with_late_grade(entries, course, grade)
   spec before = attempts_in(entries, course)
-  spec open = before.find_where(attempt => attempt.grade is :incomplete)
+  spec open = open_attempt(before)
 
   claim (open is none) == (open_at(entries, course) is none)
   claim if open is some(at) {
@@ -89,7 +101,12 @@ pub proof fn late_grade_changes_one_course(entries: [Entry], course: CourseKey, 
     prove entries == head + [entries[at]] + tail
     attempts_around(head, entries[at], tail)
     attempts_around(head, changed[at], tail)
-    prove every attempt in attempts_in(head, course) { attempt.grade is not :incomplete }
+    spec min_units = min(entries[at].attempt.credits.units, 1)
+    prove every attempt in attempts_in(head, course) { not is_open(attempt, min_units) }
+    prove if min_units == 0 {
+      every attempt in before { not is_open(attempt, 1) }
+    }
+
     prove before == attempts_in(head, course) + [entries[at].attempt] + attempts_in(tail, course)
     prove before[attempts_in(head, course).size] == entries[at].attempt
     prove open is some(first) and first == attempts_in(head, course).size

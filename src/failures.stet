@@ -1,7 +1,7 @@
 // Lemmas about grades that have no points: an F, or one with no letter. None of this runs.
 import ./entries {
   Entry, adding_changes_one_course, attempts_in, by_course, courses_in, late_grade_adds_no_attempt,
-  late_grade_changes_one_course, new_course_stands_alone, with_late_grade,
+  late_grade_changes_one_course, new_course_stands_alone, open_attempt, with_late_grade,
 }
 import ./grades { Grade }
 import ./posting { with_late_grades }
@@ -89,7 +89,7 @@ proof fn late_failure_gains_nothing(
 
   late_grade_adds_no_attempt(entries, course, grade)
   late_grade_changes_one_course(entries, course, grade)
-  if attempts_in(entries, course).find_where(attempt => attempt.grade is :incomplete) is some(at) {
+  if open_attempt(attempts_in(entries, course)) is some(at) {
     failed_incomplete_gains_nothing(attempts_in(entries, course), at, grade, rule)
   }
 

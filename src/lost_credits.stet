@@ -1,7 +1,7 @@
 // Lemmas about the credits that were attempted and can no longer be earned. None of this runs.
 import ./entries {
   Entry, adding_changes_one_course, are_new, attempts_in, by_course, courses_in,
-  late_grade_adds_no_attempt, late_grade_changes_one_course, new_course_stands_alone,
+  late_grade_adds_no_attempt, late_grade_changes_one_course, new_course_stands_alone, open_attempt,
   with_late_grade,
 }
 import ./grades { Grade }
@@ -63,7 +63,7 @@ proof fn late_grade_wins_nothing(entries: [Entry], course: CourseKey, grade: Gra
   claim if grade.is_passing { earnable_in(changed) == earnable_in(entries) }
 
   late_grade_changes_one_course(entries, course, grade)
-  if attempts_in(entries, course).find_where(attempt => attempt.grade is :incomplete) is some(at) {
+  if open_attempt(attempts_in(entries, course)) is some(at) {
     regrading_wins_nothing(attempts_in(entries, course), at, grade)
   }
 

@@ -104,7 +104,12 @@ fn Model.begin(edit self, term: Term) {
   }
 
   for late in term.resolved {
-    at = @rows.find_where(row => row.course == number_of(late.course) and row.grade is :incomplete)
+    var open = List<Int>()
+    for at, row in @rows {
+      if row.course == number_of(late.course) and row.grade is :incomplete { open.push(at) }
+    }
+
+    at = open.min_by(each => (@rows[each].credits == 0, each))
       else panic("only open incompletes are drawn")
     @rows[at].grade = late.grade
   }

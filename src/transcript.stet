@@ -56,7 +56,8 @@ pub fn Transcript.add(edit self, course: CourseKey, attempt: Attempt) {
   @entries = proof_only(@entries + [Entry { course, attempt }])
 }
 
-// Gives the course's oldest open incomplete its final grade. Returns false if there's none.
+// Gives a final grade to the course's oldest open incomplete with credits, or else to its oldest
+// without. Returns false if there's neither.
 pub fn Transcript.resolve(edit self, course: CourseKey, grade: FinalGrade) -> Bool {
   claim result == (open_at(old @entries, course) is not none)
   claim @entries == with_late_grade(old @entries, course, grade)
@@ -70,8 +71,10 @@ pub fn Transcript.resolve(edit self, course: CourseKey, grade: FinalGrade) -> Bo
   prove if @courses.has(course) { @courses[course] == attempts_in(@entries, course) }
   prove if not @courses.has(course) { open_at(@entries, course) is none }
   edit attempts = @courses.get(course) else return false
-  edit open = attempts.first_where(attempt => attempt.grade is :incomplete) else return false
-  open.grade = grade
+  at = attempts.find_where(attempt => attempt.grade is :incomplete and attempt.credits > 0)
+    else attempts.find_where(attempt => attempt.grade is :incomplete)
+    else return false
+  attempts[at].grade = grade
   @entries = proof_only(with_late_grade(@entries, course, grade))
   true
 }

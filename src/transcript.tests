@@ -1,4 +1,5 @@
 import ./grades { Grade }
+import ./units { Credits }
 
 fn transcript_of(results: [(Str, Grade)]) -> Transcript {
   var transcript = Transcript()
@@ -58,4 +59,15 @@ test "only an incomplete can be resolved" {
   was_open = transcript.resolve(course_key(each("ART 1", "ART 2")), :a)
   expect not was_open
   expect transcript.courses == transcript_of([("ART 1", :f)]).courses
+}
+
+test "incompletes with no credits wait for those that have some, and then go oldest first" {
+  course = course_key("ART 1")
+  var transcript = Transcript()
+  for credits in [0, 1, 0, 4] {
+    transcript.add(course, Attempt { credits: Credits(credits), grade: :incomplete })
+  }
+
+  for grade in [Grade.a, :b, :c, :d] { _ = transcript.resolve(course, grade) }
+  expect transcript.courses[course].map(attempt => attempt.grade) == [:c, :a, :d, :b]
 }
