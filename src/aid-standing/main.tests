@@ -33,6 +33,28 @@ test "a mistake in a later record exits with 1, and nobody is reported" with sce
   })
 }
 
+test "a course that's listed twice in a term is refused, in any order" with scenarios {
+  var rows: List<Text> = [
+    `{"course": "ENG", "credits": 6, "grade": "C"}`,
+    `{"course": "MATH 101", "credits": 3, "grade": "F"}`,
+    `{"course": "math101", "credits": 3, "grade": "B"}`,
+  ]
+  rows.swap(0, each(0..3))
+  rows.swap(1, each(1..3))
+  input = `{"policy": {"min_gpa": 2, "min_completion": 67,`
+    + `"program_credits": 120, "credit_limit": 180}, "students": [{"id": "s0", "terms": []},`
+    + `{"id": "s1", "terms": [{"name": "Fall", "courses": [`
+    + rows.join(",")
+    + `]}]}]}`
+
+  with_tool(() => {
+    ended = run_command("", input: input)
+    expect (ended.exit_code, ended.stdout) == (1, "")
+    expect ended.stderr.replace(`"MATH 101"`, "math101")
+      == "aid-standing: student s1: term Fall lists math101 twice with credits\n"
+  })
+}
+
 test "a missing file exits with 2, and --help explains the command" with scenarios {
   with_tool(() => {
     expect run_command("x")
