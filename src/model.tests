@@ -4,7 +4,7 @@ import ./grades { Grade }
 import ./history { TermReview }
 import ./needs { Needs }
 import ./policy { Policy, Standard }
-import ./progress { assess }
+import ./progress { Assessment, assess }
 import ./records { CourseResult, Resolution, Student, Term, Transfer }
 import ./repeats { RepeatRule }
 import ./report { render }
@@ -482,4 +482,40 @@ test "no F, on time or late, leaves a GPA higher in any term than it would be wi
   }
 
   expect tried > 1000
+}
+
+// A record in which one term has extra rows, which may be for courses that it already lists.
+fn draw_crowded_record(edit rng: Rng) -> List<Term> {
+  var terms = draw_record(edit rng, 6).0
+  edit crowded = terms[rng.below(terms.size)]
+  for _ in 0..3 {
+    grade = if rng.below(2) == 0 { Grade.incomplete } else { draw_final_grade(edit rng) }
+    crowded.courses.push(CourseResult {
+      course: draw_course(edit rng),
+      credits: draw_credits(edit rng),
+      grade,
+    })
+  }
+
+  terms
+}
+
+fn assessment_of(policy: Policy, terms: [Term]) -> Assessment? {
+  assess(policy, Student { id: "s", terms }) catch _ { return none }
+}
+
+test "shuffling each term's courses changes no assessment, nor whether there is one" {
+  set_time_limit(120s)
+  var assessed = 0
+  for seed in 0..3000 {
+    var rng = random.new(seed)
+    policy = draw_policy(edit rng)
+    var terms = draw_crowded_record(edit rng)
+    as_listed = assessment_of(policy, terms)
+    for edit term in terms { rng.shuffle(edit term.courses) }
+    expect (seed, assessment_of(policy, terms)) == (seed, as_listed)
+    if as_listed is not none { assessed += 1 }
+  }
+
+  expect assessed > 1000
 }
