@@ -8,7 +8,6 @@
 - **Is withdrawing from everything the same as sitting out?** Here it isn't. So a suspended student whose transfers bring them up to the standards is restored by enrolling in one credit and withdrawing. The alternative is to require a completed course.
 - **Does a plan outlive a return to good standing?** Here it doesn't. A student who recovers early and then slips is warned and suspended, even if every term met the plan. The alternative is to keep the plan for all of its terms.
 - **What should an appeal do if it's approved before a suspension?** Here it does nothing, though the report shows it as approved. So one that's entered on the term being appealed, and not the next, leaves the student suspended. It could be refused as a mistake, or held for the next term.
-- **Is a course that's listed twice in one term a repeat?** Here it is, so under `latest`, the order of the two rows can decide a standing. It could be refused, or counted as two courses.
 - **Does finishing take the minimum GPA?** Here it takes only the credits. A student whose GPA can't recover within the limit is warned as usual, and isn't told that finishing is impossible.
 
 ## Rules that must always hold
@@ -20,6 +19,7 @@
 6. A student is told that finishing within the credit limit is impossible as soon as it is, and never before.
 7. A student who gets the results that the report asks for meets the standards, and it asks for no more than that takes.
 8. Failing a course never raises a student's GPA.
+9. The order in which a term's courses are listed never changes a standing or a figure.
 
 ## Other rules
 - A term with no credits of its own courses is a term off. A term of withdrawals is a term of study.

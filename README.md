@@ -22,6 +22,8 @@ One JSON file has a program's `policy` and its `students`. Fields marked ? are o
 | appeal | `approved` (true or false), `plan`?. It goes on the first term that it applies to |
 | plan | `min_gpa`, `min_completion` and `min_credits`? (to pass), all for each term by itself, and `terms`? (how many it covers) |
 
+A term's `courses` can't have two rows for the same course that both have more than zero credits. Names match as they do for repeats, so a lab with credits needs its own name. A row with no credits, or a transfer, may share a course's name.
+
 ## How it counts
 
 | | GPA | Completion (earned ÷ attempted) | Credit limit |
@@ -46,7 +48,7 @@ There are three standards: the GPA, the completion rate, and being able to finis
 
 A Stet program adds this folder with `stet add DIR college/aid_standing`, and then writes `import college/aid_standing`, as [test/caller.sh](test/caller.sh) does. [aid_standing.stet](aid_standing.stet) lists what it can use. The library does no input or output.
 
-`assess(policy, student)` takes a `Policy` (src/policy.stet) and a `Student` (src/records.stet). It returns the standing, a review of each term and next term's needs, as data. `parse` reads the JSON, and `render` writes the text.
+`assess(policy, student)` takes a `Policy` (src/policy.stet) and a `Student` (src/records.stet). It returns the standing, a review of each term and next term's needs, as data, or fails with `NothingToResolve` or `ListedTwice`, which name the term and the course. `parse` reads the JSON, and `render` writes the text.
 
 ## What's proved
 
@@ -64,7 +66,8 @@ These are proved of what `assess` returns, for any policy and student. The numbe
 And along the way:
 
 - Each review has its own term's name, appeal and course totals, the totals of the record up to then, and just the standards that those miss. The standing, the credits to earn, to go and to spare, and the needs come from the last review.
-- The totals are as "How it counts" says, including how many credits each of a repeat's grades has in the GPA. No course weighs less in it than its largest attempt with a letter grade. A late grade goes to the course's oldest open incomplete with credits, or else its oldest without, and `assess` refuses a student exactly when there's neither.
+- The totals are as "How it counts" says, including how many credits each of a repeat's grades has in the GPA. No course weighs less in it than its largest attempt with a letter grade. A late grade goes to the course's oldest open incomplete with credits, or else its oldest without.
+- `assess` refuses a student exactly when a late grade has no open incomplete, or a term lists a course twice with credits.
 - The reason given for a standing is true of that term, and a plan's targets are listed as missed just when they were.
 - An appeal that's denied or not needed changes nothing, and only another approved plan replaces a plan.
 - A student in good standing who can still finish keeps aid for the next term. A term off changes no standing, unless the limit can't be kept.

@@ -17,8 +17,9 @@ import ./src/totals
 import ./src/units
 
 // Returns the standing, a review of each term and next term's needs.
-pub fn assess(policy: Policy, student: Student) -> Assessment fails NothingToResolve {
-  // A record is refused only for a late grade that has no incomplete to go to.
+pub fn assess(policy: Policy, student: Student) -> Assessment fails NothingToResolve | ListedTwice {
+  // A record is refused only for a late grade that has no incomplete to go to, or for a course
+  // that's listed twice with credits in one term.
   claim succeeds == posting.can_post(student.terms)
 
   // The rules in src/rules.stet follow from this.
@@ -60,6 +61,7 @@ pub type PlanTarget = standing.PlanTarget
 pub type Totals = totals.Totals
 pub type Needs = needs.Needs
 pub type NothingToResolve = history.NothingToResolve
+pub type ListedTwice = history.ListedTwice
 
 // The numbers in both.
 pub type Credits = units.Credits

@@ -1,12 +1,14 @@
 // Replays a student's terms, and reviews each on what was known when it ended.
 import ./entries { are_totals_of }
 import ./policy { Policy, Standard }
-import ./posting { can_post, can_resolve, given_in, record_of, with_late_grades }
+import ./posting {
+  can_post, can_resolve, entries_for, given_in, lists_each_once, record_of, with_late_grades,
+}
 import ./records { Term }
 import ./repeats { add_up }
 import ./standing { Appeal, Decision, Plan, Reason, Standing, after_appeal, after_term }
 import ./totals { Attempt, Totals }
-import ./transcript { Transcript, course_key }
+import ./transcript { CourseKey, Transcript, course_key }
 
 pub data TermReview {
   name: Text,
@@ -25,6 +27,13 @@ pub NothingToResolve is Shown {
   fn text(self) -> LogLine {
     "term {@term} resolves {@course}, which has no open incomplete"
   }
+}
+
+// It may be a retake, a lab or a row that was exported twice, and the record can't say which.
+pub data ListedTwice { term: Text, course: Text }
+
+pub ListedTwice is Shown {
+  fn text(self) -> LogLine { "term {@term} lists {@course} twice with credits" }
 }
 
 pub fn TermReview.studied(self) -> Bool { @term.attempted > 0 }
@@ -89,7 +98,8 @@ pub fn replay(policy: Policy, terms: [Term]) -> List<TermReview> {
 }
 
 fn post(edit transcript: Transcript, term: Term) {
-  claim succeeds == can_resolve(old transcript.entries, term.resolved)
+  claim succeeds
+    == (can_resolve(old transcript.entries, term.resolved) and lists_each_once(term.courses))
   claim if succeeds {
     transcript.entries == with_late_grades(old transcript.entries, term.resolved) + given_in(term)
   }
@@ -106,7 +116,31 @@ fn post(edit transcript: Transcript, term: Term) {
     transcript.add(course_key(transfer.course), Attempt { credits: transfer.credits, grade: :pass })
   }
 
-  for taken in term.courses { transcript.add(course_key(taken.course), taken.attempt()) }
+  post_courses(edit transcript, term)
+}
+
+fn post_courses(edit transcript: Transcript, term: Term) {
+  claim succeeds == lists_each_once(term.courses)
+  claim if succeeds {
+    transcript.entries == old transcript.entries + entries_for(term.courses)
+  }
+
+  var with_credits = Set<CourseKey>()
+  for at, taken in term.courses {
+    invariant transcript.entries == old transcript.entries + entries_for(term.courses[..at])
+    invariant lists_each_once(term.courses[..at])
+    invariant every key: CourseKey {
+      with_credits.has(key)
+        == term.courses[..at].any(row => row.credits > 0 and course_key(row.course) == key)
+    }
+
+    course = course_key(taken.course)
+    if taken.credits > 0 and not with_credits.add(course) {
+      fail ListedTwice { term: term.name, course: taken.course }
+    }
+
+    transcript.add(course, taken.attempt())
+  }
 }
 
 fn review(policy: Policy, before: Standing, term: Term, overall: Totals) -> TermReview {

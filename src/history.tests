@@ -1,3 +1,4 @@
+import ./grades { Grade }
 import ./records { CourseResult, Resolution, Transfer }
 import ./repeats { RepeatRule }
 import ./samples { term_of, term_with, usual }
@@ -127,4 +128,24 @@ test "a late grade goes to the course and then to its lab, whichever is listed f
   expect (spring.after, spring.overall.attempted, spring.overall.earned) == (:good, 7, 7)
   expect spring.overall.gpa() == 2.57
   expect (reviews[2].after, reviews[2].overall) == (:good, spring.overall)
+}
+
+test "two rows with credits for one course are refused, whatever their grades" {
+  term =
+    term_with("Fall", [("MATH 1", 3, :f), ("ENG", 6, :c), ("math\u{200b}1", 0.01, each(Grade.all))])
+  expect replay(Policy { ..usual, repeats: each(RepeatRule.all) }, [term]) fails ListedTwice {
+    term: "Fall",
+    course: "math\u{200b}1",
+  }
+}
+
+test "a transfer and a row with no credits may share a course's name" {
+  fall = Term {
+    ..term_with("Fall", [("MATH", 3, :b), ("MATH", 0, :pass)]),
+    transfers: [Transfer { course: "MATH", credits: 3 }],
+  }
+
+  reviews = replay(usual, [fall])
+  overall = reviews[0].overall
+  expect (reviews[0].after, overall.attempted, overall.earned, overall.gpa()) == (:warning, 6, 3, 3)
 }

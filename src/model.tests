@@ -94,6 +94,11 @@ fn reaches(sums: Tally, gpa: Gpa, completion: Percent) -> Bool {
     and (sums.attempted == 0 or sums.earned * 10_000 / sums.attempted >= completion.units)
 }
 
+fn lists_a_course_twice(courses: [CourseResult]) -> Bool {
+  numbers = courses.filter(taken => taken.credits > 0).map(taken => number_of(taken.course))
+  numbers.any(number => numbers.count(other => other == number) > 1)
+}
+
 type Model { rows: List<Row> = [], standing: Standing = :good }
 
 fn Model.begin(edit self, term: Term) {
@@ -271,13 +276,11 @@ fn draw_term(edit rng: Rng, number: Int, earlier: [Row]) -> Term {
     term.transfers.push(Transfer { course: draw_course(edit rng), credits: draw_credits(edit rng) })
   }
 
-  for _ in 0..rng.below(4) {
+  count = rng.below(4)
+  while term.courses.size < count {
     grade = draw_grade(edit rng)
-    term.courses.push(CourseResult {
-      course: draw_course(edit rng),
-      credits: draw_credits(edit rng),
-      grade,
-    })
+    taken = CourseResult { course: draw_course(edit rng), credits: draw_credits(edit rng), grade }
+    if not lists_a_course_twice(term.courses + [taken]) { term.courses.push(taken) }
   }
 
   term
@@ -518,4 +521,19 @@ test "shuffling each term's courses changes no assessment, nor whether there is 
   }
 
   expect assessed > 1000
+}
+
+test "a record is refused just when a term lists a course twice with credits" {
+  set_time_limit(120s)
+  var refused = 0
+  for seed in 0..1000 {
+    var rng = random.new(seed)
+    policy = draw_policy(edit rng)
+    terms = draw_crowded_record(edit rng)
+    is_refused = assessment_of(policy, terms) is none
+    expect (seed, is_refused) == (seed, terms.any(term => lists_a_course_twice(term.courses)))
+    if is_refused { refused += 1 }
+  }
+
+  expect refused > 200
 }

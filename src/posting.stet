@@ -1,6 +1,6 @@
 // What the claims mean by posting a student's terms to a list of entries. None of this runs.
 import ./entries { Entry, open_at, with_late_grade, late_grade_adds_no_attempt }
-import ./records { Resolution, Term }
+import ./records { CourseResult, Resolution, Term }
 import ./totals { Attempt }
 import ./transcript { CourseKey, course_key }
 
@@ -15,11 +15,14 @@ pub spec fn given_in(term: Term) -> [Entry] {
   term.transfers.map(moved => Entry {
     course: course_key(moved.course),
     attempt: Attempt { credits: moved.credits, grade: :pass },
+  }) + entries_for(term.courses)
+}
+
+pub spec fn entries_for(rows: [CourseResult]) -> [Entry] {
+  rows.map(taken => Entry {
+    course: course_key(taken.course),
+    attempt: Attempt { credits: taken.credits, grade: taken.grade },
   })
-    + term.courses.map(taken => Entry {
-      course: course_key(taken.course),
-      attempt: Attempt { credits: taken.credits, grade: taken.grade },
-    })
 }
 
 pub spec fn with_late_grades(entries: [Entry], resolved: [Resolution]) -> [Entry] {
@@ -38,8 +41,21 @@ pub spec fn can_resolve(entries: [Entry], resolved: [Resolution]) -> Bool {
   }
 }
 
+// Whether no two rows that have credits are for the same course.
+pub spec fn lists_each_once(rows: [CourseResult]) -> Bool {
+  every later in 0..rows.size {
+    every at in 0..later {
+      rows[at].credits == 0
+        or rows[later].credits == 0
+        or course_key(rows[at].course) != course_key(rows[later].course)
+    }
+  }
+}
+
 pub spec fn can_post(terms: [Term]) -> Bool {
-  every at in 0..terms.size { can_resolve(record_of(terms[..at]), terms[at].resolved) }
+  every at in 0..terms.size {
+    can_resolve(record_of(terms[..at]), terms[at].resolved) and lists_each_once(terms[at].courses)
+  }
 }
 
 // Whether these are the entries that were given, one for one, but for the grades of incompletes.

@@ -37,7 +37,8 @@ pub spec fn Assessment.is_of(self, policy: Policy, student: Student) -> Bool {
 }
 
 pub fn assess(policy: Policy, student: Student) -> Assessment {
-  // A record is refused only for a late grade that has no incomplete to go to.
+  // A record is refused only for a late grade that has no incomplete to go to, or for a course
+  // that's listed twice with credits in one term.
   claim succeeds == can_post(student.terms)
   claim if succeeds { result.is_of(policy, student) }
 
