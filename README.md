@@ -62,6 +62,7 @@ These are proved of what `assess` returns, for any policy and student. The numbe
 6. Once the credits to spare are negative, no later terms of any kind end with the program's credits earned within the limit. Until then, passing the open incompletes and the credits to go, in new courses, does.
 7. If the next term is the stated load of new courses with letter grades, the results asked for end it in good standing, and a hundredth less of either doesn't. "Out of reach" means that no result does. This doesn't cover a term with a repeat, a transfer, a late grade, or a W, I, P or NP.
 8. A term whose only letter grades are Fs, on time or late, never raises the GPA. Whatever else a term has, failing one more course never ends it with a higher GPA.
+9. Two accepted records that differ only in the order of their terms' courses get the same standings, reasons and figures. That both are accepted or neither is only tested.
 
 And along the way:
 

@@ -7,10 +7,11 @@ import ./lost_credits {
 }
 import ./needs { needs_are_exact }
 import ./policy { Policy }
-import ./posting { given_in, record_is_as_given, record_of, with_late_grades }
+import ./posting { can_post, given_in, record_is_as_given, record_of, with_late_grades }
 import ./progress { Assessment }
 import ./records { CourseResult, Student, Term }
 import ./repeats { earned_units }
+import ./row_order { is_reordering, reordering_keeps_review, reviews_agree }
 import ./standing { Plan }
 import ./totals { Totals }
 
@@ -260,6 +261,38 @@ pub proof fn failed_course_never_raises_gpa(
 // There are no more grade points, over at least as many credits.
 spec fn gpa_is_no_higher(after: Totals, before: Totals) -> Bool {
   after.points <= before.points and after.graded >= before.graded
+}
+
+// Rule 9. If a record is accepted with its terms' courses in two orders, the standings, reasons and
+// figures are the same.
+pub proof fn order_of_rows_changes_nothing(
+  policy: Policy,
+  student: Student,
+  assessed: Assessment,
+  other: Student,
+  reassessed: Assessment,
+) {
+  require is_reordering(student.terms, other.terms), student.next_load == other.next_load
+  require can_post(student.terms), assessed.is_of(policy, student), reassessed.is_of(policy, other)
+
+  claim every at in 0..student.terms.size {
+    reviews_agree(assessed.terms[at], reassessed.terms[at])
+  }
+
+  claim assessed.standing == reassessed.standing and assessed.next_term == reassessed.next_term
+  claim assessed.credits_to_earn == reassessed.credits_to_earn
+    and assessed.credits_to_go == reassessed.credits_to_go
+    and assessed.spare_credits == reassessed.spare_credits
+
+  prove every at in 0..student.terms.size {
+    reviews_agree(assessed.terms[at], reassessed.terms[at])
+  } by {
+    reordering_keeps_review(
+      policy, student.terms, other.terms, assessed.terms, reassessed.terms, at,
+    )
+  }
+
+  prove assessed.overall() == reassessed.overall()
 }
 
 proof fn letter_grades_are_all_graded(term: Term, results: Totals) {
