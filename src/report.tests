@@ -167,3 +167,26 @@ test "the report rules out a late grade, since its figures aren't enough after o
   expect report_on([first]).contains("Term GPA: at least 2.00")
   expect report_on([first]).contains("no late grades")
 }
+
+const changed_nothing =
+  "    the approved appeal changed nothing, since this term didn't begin in suspension\n"
+
+fn failed_year() -> List<Term> {
+  [
+    term_of("Fall", [("ART", :f)]),
+    term_of("Spring", [("BIO", :f)]),
+    term_of("Summer", [("CHEM", :a)]),
+  ]
+}
+
+test "an appeal that's entered a term too early is reported as having changed nothing" {
+  var terms = failed_year()
+  terms[1].appeal = :approved(none)
+  reviews = assess(usual, Student { id: "ann", terms }).terms
+  expect reviews.map(review => review.after) == [:warning, :suspended, :suspended]
+  expect not reviews[2].during.has_aid()
+
+  report = report_on(terms)
+  expect report.count(changed_nothing) == 1
+  expect report.contains("    completion 0% is below 67%\n{changed_nothing}  Summer: ")
+}
