@@ -537,3 +537,32 @@ test "a record is refused just when a term lists a course twice with credits" {
 
   expect refused > 200
 }
+
+test "a term's reasons end by saying that its approved appeal changed nothing, just when it did" {
+  set_time_limit(120s)
+  line = "\n    the approved appeal changed nothing, since this term didn't begin in suspension"
+  var used = 0, unused = 0
+  for seed in 0..500 {
+    var rng = random.new(seed), model = Model {}
+    policy = draw_policy(edit rng)
+    (terms, _) = draw_record(edit rng, 8)
+    report = render(policy, assess(policy, Student { id: "s", terms }))
+
+    // The report's second section has the reasons, and each drawn term's name starts with a t.
+    reasons = report.split_text("\n\n").list()[1].split_text("\n  t").list()
+    for at, term in terms {
+      before = model.standing
+      during = model.review(policy, term).during
+      lifts_suspension = before is :suspended and during is not :suspended
+      gives_plan = term.appeal is some(:approved(some(plan))) and during == :probation(plan)
+      is_unused = term.appeal is some(:approved(_)) and not lifts_suspension and not gives_plan
+      expect (seed, reasons[at].ends_with(line)) == (seed, is_unused)
+      expect (seed, reasons[at].count(line)) == (seed, Int(is_unused))
+
+      if lifts_suspension or gives_plan { used += 1 }
+      if is_unused { unused += 1 }
+    }
+  }
+
+  expect used > 200 and unused > 200
+}
