@@ -7,7 +7,6 @@
 - **May late grades or transfers clear a suspension during a term off?** Here they don't, even if they bring the student up to the standards. It takes an approved appeal, or a term attended.
 - **Is withdrawing from everything the same as sitting out?** Here it isn't. So a suspended student whose transfers bring them up to the standards is restored by enrolling in one credit and withdrawing. The alternative is to require a completed course.
 - **Does a plan outlive a return to good standing?** Here it doesn't. A student who recovers early and then slips is warned and suspended, even if every term met the plan. The alternative is to keep the plan for all of its terms.
-- **What should an appeal do if it's approved before a suspension?** Here it does nothing, though the report shows it as approved. So one that's entered on the term being appealed, and not the next, leaves the student suspended. It could be refused as a mistake, or held for the next term.
 - **Does finishing take the minimum GPA?** Here it takes only the credits. A student whose GPA can't recover within the limit is warned as usual, and isn't told that finishing is impossible.
 
 ## Rules that must always hold
@@ -20,12 +19,13 @@
 7. A student who gets the results that the report asks for meets the standards, and it asks for no more than that takes.
 8. Failing a course never raises a student's GPA.
 9. The order in which a term's courses are listed never changes a standing or a figure.
+10. Every approved appeal either takes effect in its term or is reported as having changed nothing.
 
 ## Other rules
 - A term with no credits of its own courses is a term off. A term of withdrawals is a term of study.
 - A term off leaves the standing alone, except that a student in good standing or on warning is suspended if a late grade or a transfer means that the limit can't be kept.
 - A late grade counts from the term that posts it, and earlier standings aren't rewritten. It goes to the course's oldest open incomplete that has credits, and to the oldest without only when no open one has any. Incompletes never lapse by themselves.
-- An approved appeal with a plan replaces the plan of a student on probation. Otherwise, an appeal matters only to a suspended student.
+- An approved appeal with a plan replaces the plan of a student on probation, and counts as taking effect even if the plan is the same. Otherwise, an appeal matters only to a student who begins its term suspended, and it isn't held for a later term.
 - A passed repeat counts toward a plan's targets, even if its credits were already earned.
 - Thresholds are compared exactly, and figures are shown rounded down. Two thirds meets 66.66 but not 66.67.
 - With no letter grades, there's no GPA to fall short with, overall or in a plan's term.

@@ -42,6 +42,8 @@ There are three standards: the GPA, the completion rate, and being able to finis
 | Suspension | no | suspension, until an approved appeal starts probation |
 | Probation | yes | probation if there's a plan that was met and has terms left, and otherwise suspension |
 
+If an approved appeal neither lifts a suspension nor gives a plan to a student on probation, that term's reasons end by saying that it changed nothing. The library gives this as the review's `approval_changed_nothing`.
+
 [NOTES.md](NOTES.md) has the finer rules and the open questions.
 
 ## The library
@@ -63,6 +65,7 @@ These are proved of what `assess` returns, for any policy and student. The numbe
 7. If the next term is the stated load of new courses with letter grades, the results asked for end it in good standing, and a hundredth less of either doesn't. "Out of reach" means that no result does. This doesn't cover a term with a repeat, a transfer, a late grade, or a W, I, P or NP.
 8. A term whose only letter grades are Fs, on time or late, never raises the GPA. Whatever else a term has, failing one more course never ends it with a higher GPA.
 9. Two accepted records that differ only in the order of their terms' courses get the same standings, reasons and figures. That both are accepted or neither is only tested.
+10. A review says that an approved appeal changed nothing exactly when it neither lifted a suspension nor gave a plan to a student on probation. Printing that is only tested.
 
 And along the way:
 

@@ -6,7 +6,9 @@ import ./posting {
 }
 import ./records { Term }
 import ./repeats { add_up }
-import ./standing { Appeal, Decision, Plan, Reason, Standing, after_appeal, after_term }
+import ./standing {
+  Appeal, Decision, Plan, Reason, Standing, after_appeal, after_term, takes_effect,
+}
 import ./totals { Attempt, Totals }
 import ./transcript { CourseKey, Transcript, course_key }
 
@@ -19,6 +21,10 @@ pub data TermReview {
   shortfalls: List<Standard>,
   after: Standing,
   reason: Reason,
+
+  // An appeal was approved, but neither lifted a suspension nor gave a plan to someone on
+  // probation.
+  approval_changed_nothing: Bool,
 }
 
 pub data NothingToResolve { term: Text, course: Text }
@@ -43,6 +49,8 @@ pub fn standing_after(reviews: [TermReview]) -> Standing { reviews.last()?.after
 // Whether the review applies the rules to a student whose standing was `before`.
 pub spec fn TermReview.follows(self, before: Standing) -> Bool {
   @during == (if @appeal is some(appeal) { after_appeal(before, appeal) } else { before })
+    and @approval_changed_nothing
+      == (@appeal is some(appeal) and appeal is :approved(_) and not takes_effect(before, appeal))
     and after_term(@during, @term, @shortfalls) returns _
     and after_term(@during, @term, @shortfalls) == Decision { standing: @after, reason: @reason }
 }
@@ -166,6 +174,9 @@ fn review(policy: Policy, before: Standing, term: Term, overall: Totals) -> Term
     shortfalls,
     after: decision.standing,
     reason: decision.reason,
+    approval_changed_nothing: term.appeal is some(appeal)
+      and appeal is :approved(_)
+      and not takes_effect(before, appeal),
   }
 }
 

@@ -101,11 +101,13 @@ fn lists_a_course_twice(courses: [CourseResult]) -> Bool {
 
 type Model { rows: List<Row> = [], standing: Standing = :good }
 
+fn Model.can_use_approval(self, plan: Plan?) -> Bool {
+  @standing is :suspended or (@standing is :probation(_) and plan is not none)
+}
+
 fn Model.begin(edit self, term: Term) {
-  if term.appeal is some(:approved(plan)) {
-    if @standing is :suspended or (@standing is :probation(_) and plan is not none) {
-      @standing = :probation(plan)
-    }
+  if term.appeal is some(:approved(plan)) and @can_use_approval(plan) {
+    @standing = :probation(plan)
   }
 
   for late in term.resolved {
@@ -190,6 +192,7 @@ fn Tally.totals(self) -> Totals {
 }
 
 fn Model.review(edit self, policy: Policy, term: Term) -> TermReview {
+  approval_changed_nothing = term.appeal is some(:approved(plan)) and not @can_use_approval(plan)
   @begin(term)
   during = @standing
   own = own_tally(term)
@@ -205,6 +208,7 @@ fn Model.review(edit self, policy: Policy, term: Term) -> TermReview {
     shortfalls,
     after,
     reason,
+    approval_changed_nothing,
   }
 }
 

@@ -47,7 +47,8 @@ fn term_table(reviews: [TermReview]) -> Text {
   unicode.format_table(rows, [:left, :left, :left, :right, :right, :right, :right])
 }
 
-// The reason for the term's standing, and then a line for each figure that fell short.
+// The reason for the term's standing, and then a line for each figure that fell short, and for an
+// approved appeal that changed nothing.
 fn explanation(policy: Policy, review: TermReview) -> Text {
   var lines: List<Text> = ["{replace_control_chars(review.name)}: {reason_text(review.reason)}"]
   if review.reason is :missed_plan and review.during is :probation(some(plan)) {
@@ -57,6 +58,10 @@ fn explanation(policy: Policy, review: TermReview) -> Text {
   }
 
   for standard in review.shortfalls { lines.push(shortfall(policy, standard, review.overall)) }
+  if review.approval_changed_nothing {
+    lines.push("the approved appeal changed nothing, since this term didn't begin in suspension")
+  }
+
   lines.join("\n  ")
 }
 

@@ -190,3 +190,29 @@ test "an appeal that's entered a term too early is reported as having changed no
   expect report.count(changed_nothing) == 1
   expect report.contains("    completion 0% is below 67%\n{changed_nothing}  Summer: ")
 }
+
+test "an appeal that lifts a suspension, or is denied, isn't said to have changed nothing" {
+  var on_time = failed_year(), denied = failed_year()
+  on_time[2].appeal = :approved(none)
+  denied[1].appeal = :denied
+  expect assess(usual, Student { id: "ann", terms: on_time }).terms[2].during.has_aid()
+  expect not report_on(on_time).contains(changed_nothing)
+  expect not report_on(denied).contains(changed_nothing)
+}
+
+test "on probation, an approved appeal changes nothing unless it has a plan, even the same one" {
+  first = Plan { min_gpa: 2, min_completion: 100 }
+  second: Plan? = each(none, first, Plan { ..first, min_gpa: 3 })
+  var terms = failed_year() + [term_of("Winter", [("DANCE", :a)])]
+  terms[2].appeal = :approved(first)
+  terms[3].appeal = :approved(second)
+
+  assessment = assess(usual, Student { id: "ann", terms })
+  expect assessment.standing == :probation(second else first)
+  expect assessment.terms.map(review => review.approval_changed_nothing)
+    == [false, false, false, second is none]
+
+  report = render(usual, assessment)
+  expect report.count(changed_nothing) == Int(second is none)
+  expect report.contains("{changed_nothing}\n  Credits to go") == (second is none)
+}

@@ -295,6 +295,25 @@ pub proof fn order_of_rows_changes_nothing(
   prove assessed.overall() == reassessed.overall()
 }
 
+// Rule 10. An approved appeal lifts a suspension, or puts its plan in force for its term, or else
+// is marked as having changed nothing. No other term is marked.
+pub proof fn every_approval_is_accounted_for(
+  policy: Policy,
+  student: Student,
+  assessed: Assessment,
+  at: Size,
+) {
+  require assessed.is_of(policy, student), at < student.terms.size
+
+  spec appeal = student.terms[at].appeal
+  spec during = assessed.terms[at].during
+  spec restored_aid = at > 0 and assessed.terms[at - 1].after is :suspended and during.has_aid()
+  spec gave_plan = appeal is some(:approved(some(plan))) and during == :probation(plan)
+
+  claim assessed.terms[at].approval_changed_nothing
+    == (appeal is some(:approved(_)) and not restored_aid and not gave_plan)
+}
+
 proof fn letter_grades_are_all_graded(term: Term, results: Totals) {
   require results.is_sum_of(term.own_attempts()), term.transfers.is_empty()
   require every taken in term.courses { taken.grade.value is not none }

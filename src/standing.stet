@@ -112,6 +112,14 @@ pub spec fn Plan.is_rest_of(self, plan: Plan, used: Int) -> Bool {
   @terms is some(left) and left == terms - used and self == Plan { ..plan, terms: left }
 }
 
+// Whether the appeal lifts a suspension, or gives a plan to a student on probation. That may be the
+// plan that they already have, so comparing the standings before and after wouldn't tell.
+pub table takes_effect(before: Standing, appeal: Appeal) -> Bool {
+  :suspended    | :approved(_)       => true
+  :probation(_) | :approved(some(_)) => true
+  _             | _                  => false
+}
+
 pub fn after_appeal(before: Standing, appeal: Appeal) -> Standing {
   // An appeal leads nowhere but to probation, and a suspension is lifted just when it's approved.
   claim result == before or result is :probation(_)
@@ -126,11 +134,7 @@ pub fn after_appeal(before: Standing, appeal: Appeal) -> Standing {
     if appeal is :approved(some(plan)) { result == :probation(plan) } else { result == before }
   }
 
-  match (before, appeal) {
-    (:suspended, :approved(plan)) => :probation(plan)
-    (:probation(_), :approved(some(revised))) => :probation(revised)
-    else => before
-  }
+  if appeal is :approved(plan) and takes_effect(before, appeal) { :probation(plan) } else { before }
 }
 
 // Decides the standing from the term's own totals, and the standards that the whole record misses.
