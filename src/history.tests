@@ -149,3 +149,24 @@ test "a transfer and a row with no credits may share a course's name" {
   overall = reviews[0].overall
   expect (reviews[0].after, overall.attempted, overall.earned, overall.gpa()) == (:warning, 6, 3, 3)
 }
+
+test "a term of withdrawals restores a suspended student who then meets every standard" {
+  back = Term {
+    ..term_with("3", [("C", 1, :withdrawn)]),
+    resolved: [Resolution { course: "A", grade: :a }],
+  }
+
+  reviews = replay(usual, into_suspension() + [back])
+  expect (reviews[2].during, reviews[2].after) == (:suspended, :good)
+}
+
+test "a return to good standing ends a plan" {
+  plan = Plan { min_gpa: 0, min_completion: 0 }
+  terms = [
+    Term { ..term_with("3", [("C", 6, :b)]), appeal: :approved(plan) },
+    term_of("4", [("D", :f)]),
+    term_of("5", [("E", :f)]),
+  ]
+  expect reasons(into_suspension() + terms)[2..]
+    == [:meets_standards, :fell_short, :short_after_warning]
+}
