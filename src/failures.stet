@@ -33,7 +33,6 @@ pub proof fn failures_gain_nothing(entries: [Entry], added: [Entry], rule: Repea
   if added.last() is some(last) {
     spec earlier = added[..added.size - 1]
     failures_gain_nothing(entries, earlier, rule)
-    prove entries + added == entries + earlier + [last]
     failure_gains_nothing(entries + earlier, last, rule)
   }
 }
@@ -155,7 +154,6 @@ proof fn lower_values_add_up(after: [Attempt], before: [Attempt], rule: RepeatRu
   prove range_list(0, gpa_units(after, rule)) == kept + extra
   prove every unit in extra { highest_value(before, unit) == 0 }
   sum_bounds(extra, unit => latest_value(after, unit), 0, 0)
-  sum_bounds(extra, unit => highest_value(after, unit), 0, 0)
   sum_le(kept, unit => latest_value(after, unit), unit => latest_value(before, unit))
   sum_le(kept, unit => highest_value(after, unit), unit => highest_value(before, unit))
 }

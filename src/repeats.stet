@@ -149,6 +149,8 @@ fn add_up_unreplaced(letters: [Attempt]) -> Totals {
   var sum = Totals {}
   for at, attempt in reverse letters {
     invariant sum.graded.units == largest_units(letters[at..])
+
+    // The credits that are counted so far already have their final grades.
     invariant sum.points.units
       == range_list(0, sum.graded.units).sum(unit => latest_value(letters, unit))
 

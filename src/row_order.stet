@@ -108,8 +108,6 @@ proof fn records_are_alike(a: [Term], b: [Term]) {
     records_are_alike(a[..last], b[..last])
     late_grades_keep_alike(record_of(a[..last]), record_of(b[..last]), resolved)
     rows_are_alike(a[last].courses, b[last].courses)
-    prove given_in(a[last]) == transfers + entries_for(a[last].courses)
-    prove given_in(b[last]) == transfers + entries_for(b[last].courses)
     joining_keeps_alike(
       transfers,
       transfers,
@@ -131,15 +129,12 @@ proof fn rows_are_alike(a: [CourseResult], b: [CourseResult]) {
 
   claim are_alike(entries_for(a), entries_for(b))
 
-  prove is_permutation(entries_for(a), entries_for(b))
-
   permutation_has_same_items(entries_for(a), entries_for(b))
   prove every course: CourseKey {
     for_credit(attempts_in(entries_for(a), course))
       == for_credit(attempts_in(entries_for(b), course))
   } by {
     one_row_has_credits(a, course)
-    prove is_permutation(attempts_in(entries_for(a), course), attempts_in(entries_for(b), course))
     prove is_permutation(
       for_credit(attempts_in(entries_for(a), course)),
       for_credit(attempts_in(entries_for(b), course)),
@@ -211,7 +206,6 @@ proof fn credits_are_graded_first(attempts: [Attempt], grade: Grade) {
     prove attempts == head + [attempts[at]] + tail
     prove regraded(attempts, grade) == head + [graded] + tail
     if graded.credits > 0 {
-      prove for_credit(attempts) == for_credit(head) + [attempts[at]] + for_credit(tail)
       prove every attempt in for_credit(head) { attempt.grade is not :incomplete }
       prove for_credit(attempts)[for_credit(head).size] == attempts[at]
       prove open_attempt(for_credit(attempts)) is some(first) and first == for_credit(head).size
@@ -229,7 +223,6 @@ proof fn alike_courses_are_reordered(a: [Entry], b: [Entry]) {
   courses_are_listed_once(a)
   courses_are_listed_once(b)
   prove is_permutation(courses_in(a), courses_in(b))
-  permutation_map(courses_in(a), courses_in(b), course => for_credit(attempts_in(a, course)))
   prove each_for_credit(by_course(a))
     == courses_in(a).map(course => for_credit(attempts_in(a, course)))
   prove each_for_credit(by_course(b))

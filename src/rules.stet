@@ -223,8 +223,6 @@ pub proof fn failed_term_never_raises_gpa(
   claim gpa_is_no_higher(assessed.terms[at].overall, assessed.terms[at - 1].overall)
 
   spec record = record_of(student.terms[..at])
-  prove record_of(student.terms[..at + 1])
-    == with_late_grades(record, term.resolved) + given_in(term)
   late_failures_gain_nothing(record, term.resolved, policy.repeats)
   failures_gain_nothing(with_late_grades(record, term.resolved), given_in(term), policy.repeats)
 }
@@ -250,7 +248,6 @@ pub proof fn failed_course_never_raises_gpa(
 
   claim gpa_is_no_higher(reassessed.overall(), assessed.overall())
 
-  overall_is_of_record(policy, student, assessed)
   overall_is_of_record(policy, other, reassessed)
   spec added = given_in(other.terms[last])[given_in(term).size..]
   prove given_in(other.terms[last]) == given_in(term) + added
@@ -291,8 +288,6 @@ pub proof fn order_of_rows_changes_nothing(
       policy, student.terms, other.terms, assessed.terms, reassessed.terms, at,
     )
   }
-
-  prove assessed.overall() == reassessed.overall()
 }
 
 // Rule 10. An approved appeal lifts a suspension, or puts its plan in force for its term, or else
