@@ -63,7 +63,7 @@ These are proved of what `assess` returns, for any policy and student. The numbe
 5. After a term of study, a student is in good standing exactly when their record so far meets every standard.
 6. Once the credits to spare are negative, no later terms of any kind end with the program's credits earned within the limit. Until then, passing the open incompletes and the credits to go, in new courses, does.
 7. If the next term is the stated load of new courses with letter grades, the results asked for end it in good standing, and a hundredth less of either doesn't. "Out of reach" means that no result does. This doesn't cover a term with a repeat, a transfer, a late grade, or a W, I, P or NP.
-8. A term whose only letter grades are Fs, on time or late, never raises the GPA. Whatever else a term has, failing one more course never ends it with a higher GPA.
+8. A term whose only letter grades are Fs, on time or late, never raises the GPA. Whatever else a student's latest term has, failing one more course never ends it with a higher GPA.
 9. Two accepted records that differ only in the order of their terms' courses get the same standings, reasons and figures. That both are accepted or neither is only tested.
 10. A review says that an approved appeal changed nothing exactly when it neither lifted a suspension nor gave a plan to a student on probation. Printing that is only tested.
 
@@ -88,4 +88,4 @@ They start at a `Policy` and a `Student`, and end at an `Assessment`. These are 
 
 The proofs hold for calls that return. Overflow is checked at run time, and would take hundreds of millions of courses for one student. The ranges of the input's numbers, and that ids and term names are distinct, are checked at run time too.
 
-Besides examples, every review of 3,000 random students, with every grade and every reason, is compared with an independent model. Other tests replay next terms on either side of the results asked for, and check what random students' reports say about finishing. The built command is run on 20,000 students, and a new program adds the library and calls it.
+Besides examples, every review of 3,000 random students, with every grade and every reason, is compared with an independent model. Other tests replay next terms on either side of the results asked for, take each F out of random records, shuffle their rows, and check what their reports say about finishing and about each appeal. The built command is run on 20,000 students, and a new program adds the library and calls it.
