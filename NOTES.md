@@ -1,7 +1,7 @@
 # Notes
 
 ## Open questions
-- **Should a late grade say which incomplete it's for?** Here it only names the course, and a term's `resolved` rows are posted in the order listed. So if a course and its lab with no credits share a name and are both open, the first grade goes to the course, even if it was meant for the lab, and the order of two `resolved` rows can decide a standing. Rule 9 covers only `courses`.
+- **Should the check of an approved plan stop where the plan would?** It looks only at the plan's last term. A student on a long plan may be back in good standing before then, which ends the plan, or may have finished the program. The report still says that the plan ends short if all of its terms would pass the credit limit.
 
 ## Rules that must always hold
 1. A repeated course adds attempted credits every time, but earned credits only once.
@@ -10,10 +10,13 @@
 4. Someone on probation keeps aid while meeting the approved plan.
 5. A student who ends a term of study meeting every standard is in good standing, and nobody else who studied that term is.
 6. A student is told that finishing within the credit limit is impossible as soon as it is, and never before.
-7. A student who gets the results that the report asks for meets the standards, and it asks for no more than that takes.
+7. A student who gets the results that next term's needs ask for meets the standards, and they ask for no more than that takes.
 8. Failing a course never raises a student's GPA.
 9. The order in which a term's courses are listed never changes a standing or a figure.
 10. Every approved appeal either takes effect in its term or is reported as having changed nothing.
+11. A student who takes a proposed plan's load and retakes, and meets its targets in every term, ends it in good standing.
+12. No shorter plan would fit, and "No recovery plan fits" appears only when none does.
+13. `recovery` and `next_retakes` never change a standing.
 
 ## Other rules
 - A term with no credits of its own courses is a term off. A term of withdrawals is a term of study, so it restores a student who then meets every standard.
@@ -33,9 +36,12 @@
 - Failing a repeat never takes back earned credits.
 - A course whose credits differ between attempts earns its largest pass.
 - Course names match whatever their case, spacing and invisible characters, and a transfer of the same name is a repeat. A course that may earn credit again, such as an ensemble, needs a new name each time.
-- Next term's needs assume new courses with letter grades, and no late grades or transfers, as the report says. To see what a repeat or a late grade would do, replay it as another term.
+- Next term's needs, a proposed plan and the check of an approved one all assume letter grades, new courses apart from `next_retakes`, and no late grades or transfers. To see what any other repeat or a late grade would do, replay it as another term.
+- If a student's retakes have several faults, the first course at fault is named, ahead of any fault in the load.
 - The results asked for are rounded up to a hundredth, so a term GPA of 2.455 may do where the report asks for 2.46.
 - With no `next_load`, the needs are for `usual_load`, or for the room left under the limit if there's some and it's less.
+- A proposal always gives its credits to pass, even if they're 0. It doesn't say whether its terms have aid, which still takes an approved appeal after a suspension.
+- The check of an approved plan takes its targets as they are, even if no mix of grades would give exactly those. `max_terms` doesn't apply to it.
 - Whether a student can finish within the limit goes by credits alone, and not by whether their GPA can recover.
 - Earning all of the program's credits doesn't end aid by itself. A student who has them all and is past the limit is told that it was exceeded, and not that finishing is impossible.
 - Numbers have at most two decimal places, and a number of credits is from 0 to 10,000. Two students with one id, or two of a student's terms with one name, are refused. Those are compared exactly as they're spelled.
