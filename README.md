@@ -24,6 +24,8 @@ One JSON file has a program's `policy` and its `students`. Fields marked ? are o
 
 A term's `courses` can't have two rows for the same course that both have more than zero credits. Names match as they do for repeats, so a lab with credits needs its own name. A row with no credits, or a transfer, may share a course's name.
 
+A term's `resolved` rows post in the order listed. So if a course has two open incompletes, the order of its two late grades decides which gets which.
+
 ## How it counts
 
 | | GPA | Completion (earned ÷ attempted) | Credit limit |

@@ -170,3 +170,14 @@ test "a return to good standing ends a plan" {
   expect reasons(into_suspension() + terms)[2..]
     == [:meets_standards, :fell_short, :short_after_warning]
 }
+
+test "late grades are posted in the order listed" {
+  (first, second) = each((Grade.a, Grade.f), (Grade.f, Grade.a))
+  fall = term_with("Fall", [("BIO", 0, :incomplete), ("BIO", 3, :incomplete)])
+  spring = Term {
+    name: "Spring",
+    resolved: [first, second].map(grade => Resolution { course: "BIO", grade }),
+  }
+
+  expect replay(usual, [fall, spring])[1].overall.gpa() == first.value
+}
