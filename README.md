@@ -14,7 +14,8 @@ One JSON file has a program's `policy` and its `students`. Fields marked ? are o
 | Object | Fields |
 |-|-|
 | policy | `min_gpa`, `min_completion` (a percentage), `program_credits`, `credit_limit` (on attempted credits), `repeats`? (`latest`, the default, `highest` or `every_attempt`), `usual_load`? (12) |
-| student | `id`, `terms` (oldest first), `next_load`? (the credits planned for next term) |
+| student | `id`, `terms` (oldest first), `next_load`? (the credits planned for next term), `next_retakes`? |
+| retake | `course`, `credits` (above zero): a part of `next_load` |
 | term | `name`, `courses`?, `transfers`?, `resolved`?, `appeal`? |
 | course | `course`, `credits`, `grade` (A+ to D-, F, P, NP, W or I) |
 | transfer | `course`, `credits` |
@@ -25,6 +26,8 @@ One JSON file has a program's `policy` and its `students`. Fields marked ? are o
 A term's `courses` can't have two rows for the same course that both have more than zero credits. Names match as they do for repeats, so a lab with credits needs its own name. A row with no credits, or a transfer, may share a course's name.
 
 A term's `resolved` rows post in the order listed. So if a course has two open incompletes, the order of its two late grades decides which gets which.
+
+Only a failed course can be in `next_retakes`. Counting only rows with credits, it must have an F, and no pass, transfer or open incomplete. Names match as for repeats, and none may be listed twice. Retakes need a `next_load`, and can't add up to more. Anything else is a mistake in the records.
 
 ## How it counts
 
@@ -52,7 +55,7 @@ If an approved appeal neither lifts a suspension nor gives a plan to a student o
 
 A Stet program adds this folder with `stet add DIR college/aid_standing`, and then writes `import college/aid_standing`, as [test/caller.sh](test/caller.sh) does. [aid_standing.stet](aid_standing.stet) lists what it can use. The library does no input or output.
 
-`assess(policy, student)` takes a `Policy` (src/policy.stet) and a `Student` (src/records.stet). It returns the standing, a review of each term and next term's needs, as data, or fails with `NothingToResolve` or `ListedTwice`, which name the term and the course. `parse` reads the JSON, and `render` writes the text.
+`assess(policy, student)` takes a `Policy` (src/policy.stet) and a `Student` (src/records.stet). It returns the standing, a review of each term and next term's needs, as data, or fails with `NothingToResolve` or `ListedTwice`, which name the term and the course, or with `InvalidRetakes`. `parse` reads the JSON, and `render` writes the text.
 
 ## What's proved
 

@@ -12,15 +12,19 @@ import ./src/progress
 import ./src/records
 import ./src/repeats
 import ./src/report
+import ./src/retakes
 import ./src/standing
 import ./src/totals
 import ./src/units
 
 // Returns the standing, a review of each term and next term's needs.
-pub fn assess(policy: Policy, student: Student) -> Assessment fails NothingToResolve | ListedTwice {
-  // A record is refused only for a late grade that has no incomplete to go to, or for a course
-  // that's listed twice with credits in one term.
-  claim succeeds == posting.can_post(student.terms)
+pub fn assess(policy: Policy, student: Student) -> Assessment
+    fails NothingToResolve | ListedTwice | InvalidRetakes {
+  // A record is refused only for a late grade that has no incomplete to go to, for a course that's
+  // listed twice with credits in one term, or for retakes that aren't allowed.
+  claim succeeds
+    == (posting.can_post(student.terms)
+      and retakes.are_allowed(student, posting.record_of(student.terms)))
 
   // The rules in src/rules.stet follow from this.
   claim if succeeds { result.is_of(policy, student) }
@@ -45,6 +49,7 @@ pub type CourseResult = records.CourseResult
 pub type Attempt = totals.Attempt
 pub type Transfer = records.Transfer
 pub type Resolution = records.Resolution
+pub type Retake = records.Retake
 pub type Name = records.Name
 pub type Grade = grades.Grade
 pub type FinalGrade = records.FinalGrade
@@ -62,6 +67,8 @@ pub type Totals = totals.Totals
 pub type Needs = needs.Needs
 pub type NothingToResolve = history.NothingToResolve
 pub type ListedTwice = history.ListedTwice
+pub type InvalidRetakes = retakes.InvalidRetakes
+pub type RetakeFault = retakes.RetakeFault
 
 // The numbers in both.
 pub type Credits = units.Credits

@@ -1,4 +1,4 @@
-import ./records { Resolution, Term, Transfer }
+import ./records { Resolution, Retake, Term, Transfer }
 import ./samples { term_of, usual }
 import ./standing { Plan }
 
@@ -85,4 +85,12 @@ test "a damaged file is read or refused, and never crashes" (position: u16, new_
   if new_byte is some(byte) { source[at] = byte } else { source.truncate(at) }
   _ = parse(source) catch _ { return }
   expect new_byte is not none
+}
+
+test "next term's retakes are read, and must have credits" {
+  planned = `"next_retakes": [{"course": "A", "credits": 1.5}], "next_load"`
+  expect parse(sample.replace(`"next_load"`, planned)).students[0].next_retakes
+    == [Retake { course: "A", credits: 1.5 }]
+  expect refusal(`"next_load"`, planned.replace("1.5", "0"))
+    == `"students[0].next_retakes[0].credits": must be more than 0`
 }

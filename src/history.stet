@@ -27,6 +27,9 @@ pub data TermReview {
   approval_changed_nothing: Bool,
 }
 
+// A review of each term, and the transcript as the last one left it.
+pub data History { reviews: List<TermReview>, transcript: Transcript }
+
 pub data NothingToResolve { term: Text, course: Text }
 
 pub NothingToResolve is Shown {
@@ -84,9 +87,10 @@ pub spec fn is_replay(reviews: [TermReview], policy: Policy, terms: [Term]) -> B
   }
 }
 
-pub fn replay(policy: Policy, terms: [Term]) -> List<TermReview> {
+pub fn replay(policy: Policy, terms: [Term]) -> History {
   claim succeeds == can_post(terms)
-  claim if succeeds { is_replay(result, policy, terms) }
+  claim if succeeds { is_replay(result.reviews, policy, terms) }
+  claim if succeeds { result.transcript.entries == record_of(terms) }
 
   var transcript = Transcript(), reviews = List<TermReview>()
   for at, term in terms {
@@ -102,7 +106,7 @@ pub fn replay(policy: Policy, terms: [Term]) -> List<TermReview> {
     reviews.push(review(policy, standing_after(reviews), term, transcript.totals(policy.repeats)))
   }
 
-  reviews
+  History { reviews, transcript }
 }
 
 fn post(edit transcript: Transcript, term: Term) {

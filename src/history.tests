@@ -5,7 +5,7 @@ import ./samples { term_of, term_with, usual }
 import ./standing { Plan }
 
 fn reasons(terms: [Term], policy: Policy = usual) -> List<Reason> {
-  replay(policy, terms).map(reviewed => reviewed.reason)
+  replay(policy, terms).reviews.map(reviewed => reviewed.reason)
 }
 
 fn into_suspension() -> List<Term> {
@@ -31,7 +31,7 @@ test "late grades, transfers and a course with no credits don't clear a suspensi
     courses: [CourseResult { course: "LAB", credits: 0, grade: :pass }],
   }
 
-  reviews = replay(usual, into_suspension() + [away, term_of("4", [("C", :c)])])
+  reviews = replay(usual, into_suspension() + [away, term_of("4", [("C", :c)])]).reviews
   expect reviews[2].overall == Totals { attempted: 36, earned: 36, graded: 6, points: 15 }
   expect reviews[2].shortfalls == [] and reviews[2].after == :suspended
 
@@ -42,7 +42,7 @@ test "late grades, transfers and a course with no credits don't clear a suspensi
 test "a passed repeat counts for the plan, though it earns nothing more" {
   plan = Plan { min_gpa: 3, min_completion: 100, min_credits: 3 }
   retake = Term { ..term_of("3", [("B", :b)]), appeal: :approved(plan) }
-  reviews = replay(usual, into_suspension() + [retake])
+  reviews = replay(usual, into_suspension() + [retake]).reviews
   expect reviews[2].during == :probation(plan) and reviews[2].after == :probation(plan)
   expect reviews[2].overall.earned == 3
 }
@@ -77,7 +77,8 @@ test "a graded lab with no credits doesn't take its course out of the GPA" {
     ],
   }
 
-  reviews = replay(Policy { ..usual, repeats: each(:latest, :highest, :every_attempt) }, [term])
+  reviews =
+    replay(Policy { ..usual, repeats: each(:latest, :highest, :every_attempt) }, [term]).reviews
   expect (reviews[0].overall.gpa(), reviews[0].after) == (1, :warning)
 }
 
@@ -86,7 +87,7 @@ test "failing a small repeat of a failed course doesn't restore good standing" {
   reviews = replay(Policy { ..usual, repeats }, [
     term_with("Fall", [("ENG", 6, :c_plus), ("HIS", 6, :c_plus), ("MATH", 4, :f)]),
     term_with("Spring", [("MATH", 1, :f)]),
-  ])
+  ]).reviews
   expect (reviews[0].overall.gpa(), reviews[0].after) == (1.72, :warning)
 
   spring = reviews[1]
@@ -100,7 +101,7 @@ test "a repeat replaces only as many credits as it has" {
     term_with("1", [("MATH", 4, :d)]),
     term_with("2", [("MATH", 3, :a)]),
     term_with("3", [("MATH", 1, :c)]),
-  ])
+  ]).reviews
   expect reviews[0].overall.gpa() == 1 and reviews[1].overall.gpa() == 3.25
   expect reviews[2].overall.gpa() == if repeats is :latest { 2.75 } else { 3.25 }
   expect reviews[2].overall.attempted == 8 and reviews[2].overall.earned == 4
@@ -108,8 +109,8 @@ test "a repeat replaces only as many credits as it has" {
 
 test "a larger repeat with a lower grade counts at least for its extra credits" {
   terms = [term_with("1", [("MATH", 3, :b)]), term_with("2", [("MATH", 4, :d)])]
-  expect replay(usual, terms)[1].overall.gpa() == 1
-  expect replay(Policy { ..usual, repeats: :highest }, terms)[1].overall.gpa() == 2.5
+  expect replay(usual, terms).reviews[1].overall.gpa() == 1
+  expect replay(Policy { ..usual, repeats: :highest }, terms).reviews[1].overall.gpa() == 2.5
 }
 
 test "a late grade goes to the course and then to its lab, whichever is listed first" {
@@ -122,7 +123,7 @@ test "a late grade goes to the course and then to its lab, whichever is listed f
       resolved: [Resolution { course: "CHEM", grade: :b }],
     },
     Term { name: "Summer", resolved: [Resolution { course: "CHEM", grade: :pass }] },
-  ])
+  ]).reviews
 
   spring = reviews[1]
   expect (spring.after, spring.overall.attempted, spring.overall.earned) == (:good, 7, 7)
@@ -145,7 +146,7 @@ test "a transfer and a row with no credits may share a course's name" {
     transfers: [Transfer { course: "MATH", credits: 3 }],
   }
 
-  reviews = replay(usual, [fall])
+  reviews = replay(usual, [fall]).reviews
   overall = reviews[0].overall
   expect (reviews[0].after, overall.attempted, overall.earned, overall.gpa()) == (:warning, 6, 3, 3)
 }
@@ -156,7 +157,7 @@ test "a term of withdrawals restores a suspended student who then meets every st
     resolved: [Resolution { course: "A", grade: :a }],
   }
 
-  reviews = replay(usual, into_suspension() + [back])
+  reviews = replay(usual, into_suspension() + [back]).reviews
   expect (reviews[2].during, reviews[2].after) == (:suspended, :good)
 }
 
@@ -179,5 +180,5 @@ test "late grades are posted in the order listed" {
     resolved: [first, second].map(grade => Resolution { course: "BIO", grade }),
   }
 
-  expect replay(usual, [fall, spring])[1].overall.gpa() == first.value
+  expect replay(usual, [fall, spring]).reviews[1].overall.gpa() == first.value
 }

@@ -2,8 +2,9 @@
 import ./history { TermReview, is_replay, replay, standing_after }
 import ./needs { Needs }
 import ./policy { Policy }
-import ./posting { can_post }
+import ./posting { can_post, record_of }
 import ./records { Student }
+import ./retakes { are_allowed, check_retakes }
 import ./standing { Standing }
 import ./totals { Totals }
 import ./units { Credits }
@@ -37,17 +38,18 @@ pub spec fn Assessment.is_of(self, policy: Policy, student: Student) -> Bool {
 }
 
 pub fn assess(policy: Policy, student: Student) -> Assessment {
-  // A record is refused only for a late grade that has no incomplete to go to, or for a course
-  // that's listed twice with credits in one term.
-  claim succeeds == can_post(student.terms)
+  // A record is refused only for a late grade that has no incomplete to go to, for a course that's
+  // listed twice with credits in one term, or for retakes that aren't allowed.
+  claim succeeds == (can_post(student.terms) and are_allowed(student, record_of(student.terms)))
   claim if succeeds { result.is_of(policy, student) }
 
-  terms = replay(policy, student.terms)
-  overall = terms.last()?.overall else Totals {}
+  history = replay(policy, student.terms)
+  check_retakes(student, history.transcript)
+  overall = history.reviews.last()?.overall else Totals {}
   Assessment {
     id: student.id,
-    standing: standing_after(terms),
-    terms,
+    standing: standing_after(history.reviews),
+    terms: history.reviews,
     credits_to_earn: max(policy.program_credits - overall.earned, 0),
     credits_to_go: policy.credits_to_go(overall),
     spare_credits: policy.spare_credits(overall),

@@ -2,7 +2,7 @@
 import ./grades { Grade }
 import ./standing { Appeal }
 import ./totals { Attempt }
-import ./units { GivenCredits, Load }
+import ./units { Credits, GivenCredits, Load }
 
 pub type Name = Text where not it.is_blank(), "can't be blank"
 pub type FinalGrade = Grade where it is not :incomplete, "must be a final grade"
@@ -21,11 +21,17 @@ pub data Term {
   courses: List<CourseResult> = [],
 }
 
+// A failed course that's part of next term's load.
+pub data Retake { course: Name, credits: Load }
+
 pub data Student {
   id: Name,
   terms: List<Term>,  // The oldest is first.
   next_load: Load? = none,
+  next_retakes: List<Retake> = [],
 } where are_distinct(terms.map(term => term.name)), "has two terms with the same name"
+
+pub fn Student.retaken_credits(self) -> Credits { @next_retakes.sum(retake => retake.credits) }
 
 pub fn CourseResult.attempt(self) -> Attempt { Attempt { credits: @credits, grade: @grade } }
 

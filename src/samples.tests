@@ -1,8 +1,8 @@
 // A policy and terms for the tests of several modules.
 import ./grades { Grade }
 import ./policy { Policy }
-import ./records { CourseResult, Name, Term }
-import ./units { GivenCredits }
+import ./records { CourseResult, Name, Retake, Student, Term }
+import ./units { GivenCredits, Load }
 
 pub const usual = Policy { min_gpa: 2, min_completion: 67, program_credits: 120, credit_limit: 180 }
 
@@ -20,4 +20,19 @@ pub fn term_with(name: Name, rows: [(Name, GivenCredits, Grade)]) -> Term {
     name,
     courses: rows.map(((course, credits, grade)) => CourseResult { course, credits, grade }),
   }
+}
+
+pub fn retaking(student: Student, rows: [(Name, Load)]) -> Student {
+  Student { ..student, next_retakes: rows.map(((course, credits)) => Retake { course, credits }) }
+}
+
+pub const warned = Student {
+  id: "ann",
+  terms: [term_with("Fall", [("ART", 3, :f), ("BIO", 3, :f), ("ENG", 9, :c)])],
+  next_load: 6,
+}
+
+pub const withdrew = Student {
+  id: "ann",
+  terms: [term_with("Fall", [("ART", 6, :a), ("BIO", 6, :withdrawn)])],
 }

@@ -42,6 +42,12 @@ spec fn Transcript.open_for_credit(self, course: CourseKey) -> Int {
   @attempts_at(course).count(attempt => attempt.grade is :incomplete and attempt.credits > 0)
 }
 
+pub fn Transcript.attempts(self, course: CourseKey) -> [Attempt] {
+  claim result == attempts_in(@entries, course)
+
+  @courses.get(course) else return []
+}
+
 pub fn Transcript.add(edit self, course: CourseKey, attempt: Attempt) {
   claim @entries == old @entries + [Entry { course, attempt }]
 

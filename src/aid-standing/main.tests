@@ -55,6 +55,33 @@ test "a course that's listed twice in a term is refused, in any order" with scen
   })
 }
 
+test "retakes that aren't allowed exit with 1, naming the student and the course" with scenarios {
+  (load, courses, message) = each(
+    ("6", "ENG", "next_retakes lists ENG, which has a pass or a transfer"),
+    ("6", "DANCE", "next_retakes lists DANCE, which has no F with credits"),
+    ("6", "GYM", "next_retakes lists GYM, which has no F with credits"),
+    ("6", "ART art", "next_retakes lists art twice"),
+    ("5", "ART BIO", "next_retakes add up to more than next_load"),
+    ("null", "ART BIO", "next_retakes need a next_load"),
+  )
+  input = `{"policy": {"min_gpa": 2, "min_completion": 67,`
+    + `"program_credits": 120, "credit_limit": 180}, "students": [{"id": "s0", "terms": []},`
+    + `{"id": "s1", "terms": [{"name": "Fall", "courses": [`
+    + `{"course": "ART", "credits": 3, "grade": "F"},`
+    + `{"course": "BIO", "credits": 3, "grade": "F"},`
+    + `{"course": "ENG", "credits": 9, "grade": "C"},`
+    + `{"course": "GYM", "credits": 6, "grade": "W"}]}], "next_load": `
+    + load
+    + `, "next_retakes": [`
+    + courses.words().map(course => `{"credits": 3, "course": "` + course + `"}`).join(",")
+    + `]}]}`
+
+  with_tool(() => {
+    expect run_command("", input: input)
+      == CommandResult { exit_code: 1, stderr: "aid-standing: student s1: {message}\n" }
+  })
+}
+
 test "a missing file exits with 2, and --help explains the command" with scenarios {
   with_tool(() => {
     expect run_command("x")
