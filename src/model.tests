@@ -5,7 +5,7 @@ import ./history { TermReview }
 import ./needs { Needs }
 import ./policy { Policy, Standard }
 import ./progress { Assessment, assess }
-import ./records { CourseResult, Resolution, Student, Term, Transfer }
+import ./records { CourseResult, Resolution, Retake, Student, Term, Transfer }
 import ./repeats { RepeatRule }
 import ./report { render }
 import ./standing { Appeal, Plan, Reason, Standing }
@@ -569,4 +569,90 @@ test "a term's reasons end by saying that its approved appeal changed nothing, j
   }
 
   expect used > 200 and unused > 200
+}
+
+fn Model.can_retake(self, course: Int) -> Bool {
+  grades = @rows.filter(row => row.course == course and row.credits > 0).map(row => row.grade)
+  grades.has(:f) and not grades.has(:incomplete) and not grades.any(grade => passes.has(grade))
+}
+
+// A student who, if they've planned a load, retakes most of the courses that they may.
+fn draw_student(edit rng: Rng, count: Int) -> (Student, Model) {
+  (terms, model) = draw_record(edit rng, count)
+  var student = Student { id: "s", terms }
+  if rng.below(3) == 0 { return (student, model) }
+
+  var load = Credits.units(1 + rng.below(900))
+  for number in 0..9 {
+    if not model.can_retake(number) or rng.below(4) == 0 { continue }
+    credits = Credits.units(1 + rng.below(500))
+    student.next_retakes.push(Retake { course: draw_spelling(edit rng, number), credits })
+    load += credits
+  }
+
+  student.next_load = Load(load)
+  (student, model)
+}
+
+// Terms with one grade throughout. The first has the retakes, and the other courses are new.
+fn future_terms(student: Student, count: Int, load: Credits, grade: Grade) -> List<Term> {
+  List.filled_by(count, at => {
+    retakes = student.next_retakes.filter(_ => at == 0)
+    rest = load - retakes.sum(retake => retake.credits)
+    Term {
+      name: "future {at}",
+      courses: retakes.map(retake => CourseResult {
+        course: retake.course,
+        credits: retake.credits,
+        grade,
+      }) + [CourseResult { course: "new {at}", credits: rest, grade }],
+    }
+  })
+}
+
+test "a retake is allowed just when the model allows it, and changes no review" {
+  set_time_limit(120s)
+  var allowed = 0
+  for seed in 0..500 {
+    var rng = random.new(seed)
+    policy = draw_policy(edit rng)
+    (terms, model) = draw_record(edit rng, 8)
+    for number in 0..9 {
+      retake = Retake { course: draw_spelling(edit rng, number), credits: 3 }
+      student = Student { id: "s", terms, next_load: 3, next_retakes: [retake] }
+      assessment = assess(policy, student) catch _ {
+        expect (seed, model.can_retake(number)) == (seed, false)
+        continue
+      }
+
+      expect (seed, model.can_retake(number)) == (seed, true)
+      expect (seed, assessment.terms) == (seed, assess(policy, Student { id: "s", terms }).terms)
+      allowed += 1
+    }
+  }
+
+  expect allowed > 200
+}
+
+test "with retakes, a term of one grade meets the GPA standard just when the needs say so" {
+  set_time_limit(120s)
+  var tried = 0
+  for seed in 0..2000 {
+    var rng = random.new(seed)
+    policy = draw_policy(edit rng)
+    (student, _) = draw_student(edit rng, seed % 8)
+    if student.next_retakes.is_empty() { continue }
+
+    asked = assess(policy, student).next_term
+    for at, grade in letters {
+      terms = student.terms + future_terms(student, 1, asked.load, grade)
+      missed = assess(policy, Student { id: "s", terms }).terms[terms.size - 1].shortfalls
+      expect (seed, not missed.has(:gpa))
+        == (seed, asked.term_gpa is some(gpa) and letter_values[at] >= gpa.units)
+    }
+
+    tried += 1
+  }
+
+  expect tried > 300
 }

@@ -1,13 +1,19 @@
-// The results that a student needs next term to meet the standards. They assume new courses with
-// letter grades, no transfers, and that open incompletes stay open.
+// The results that a student needs next term to meet the standards. They assume letter grades, no
+// transfers, and that open incompletes stay open. They start from totals that leave out the Fs that
+// retakes will replace, so the whole load counts as new courses would.
 import ./policy { Policy }
 import ./totals { Totals }
 import ./units { Credits, Gpa, Load, grade_points }
 
 // A result is none if it's out of reach on this load.
-pub data Needs { load: Load, term_gpa: Gpa?, credits_to_pass: Credits? }
+pub data Needs {
+  load: Load,
+  retaken: Credits = 0,  // The part of the load that isn't new courses.
+  term_gpa: Gpa?,
+  credits_to_pass: Credits?,
+}
 
-pub fn next_term(policy: Policy, totals: Totals, planned: Load?) -> Needs {
+pub fn next_term(policy: Policy, totals: Totals, planned: Load?, retaken: Credits = 0) -> Needs {
   spec room = policy.credit_limit.units - totals.attempted.units
 
   // Without a planned load, it's as much of the usual one as there's room for, if there's any.
@@ -22,6 +28,7 @@ pub fn next_term(policy: Policy, totals: Totals, planned: Load?) -> Needs {
   load = planned else default_load(policy, totals)
   Needs {
     load,
+    retaken,
     term_gpa: gpa_needed(policy, totals, load),
     credits_to_pass: credits_needed(policy, totals, load),
   }
@@ -87,13 +94,14 @@ pub spec fn Needs.are_nearly_met_by(self, term: Totals) -> Bool {
 pub proof fn needs_are_exact(
   policy: Policy,
   planned: Load?,
+  retaken: Credits,
   before: Totals,
   term: Totals,
   after: Totals,
 ) {
-  spec needs = next_term(policy, before, planned)
+  spec needs = next_term(policy, before, planned, retaken)
 
-  require next_term(policy, before, planned) returns _
+  require next_term(policy, before, planned, retaken) returns _
   require term.attempted == needs.load, term.graded == needs.load, term.pending == 0
   require after.combines(before, term)
 

@@ -4,7 +4,7 @@ import ./needs { Needs }
 import ./policy { Policy }
 import ./posting { can_post, record_of }
 import ./records { Student }
-import ./retakes { are_allowed, check_retakes }
+import ./retakes { are_allowed, check_retakes, replaced_by }
 import ./standing { Standing }
 import ./totals { Totals }
 import ./units { Credits }
@@ -12,10 +12,11 @@ import ./units { Credits }
 pub data Assessment {
   id: Text,
   terms: List<TermReview>,
-  standing: Standing,        // This decides next term's aid.
+  standing: Standing,  // This decides next term's aid.
   credits_to_earn: Credits,  // What the program still needs, from new courses or open incompletes.
-  credits_to_go: Credits,    // The part of that which open incompletes can't supply.
-  spare_credits: Credits,    // How many can go unearned. It's negative if the limit can't be kept.
+  credits_to_go: Credits,  // The part of that which open incompletes can't supply.
+  spare_credits: Credits,  // How many can go unearned. It's negative if the limit can't be kept.
+  baseline: Totals,  // What later terms add to. It leaves out the Fs that retakes will replace.
   next_term: Needs,
 }
 
@@ -33,8 +34,13 @@ pub spec fn Assessment.is_of(self, policy: Policy, student: Student) -> Bool {
     and @credits_to_earn.units == max(policy.program_credits.units - @overall().earned.units, 0)
     and @credits_to_go.units == finish - @overall().attempted.units
     and @spare_credits.units == policy.credit_limit.units - finish
-    and needs.next_term(policy, @overall(), student.next_load) returns _
-    and @next_term == needs.next_term(policy, @overall(), student.next_load)
+    and @baseline.is_without_failures(
+      @overall(),
+      replaced_by(student.next_retakes, record_of(student.terms), policy.repeats),
+    )
+    and @next_term.retaken == student.next_retakes.sum(retake => retake.credits)
+    and needs.next_term(policy, @baseline, student.next_load, @next_term.retaken) returns _
+    and @next_term == needs.next_term(policy, @baseline, student.next_load, @next_term.retaken)
 }
 
 pub fn assess(policy: Policy, student: Student) -> Assessment {
@@ -46,6 +52,7 @@ pub fn assess(policy: Policy, student: Student) -> Assessment {
   history = replay(policy, student.terms)
   check_retakes(student, history.transcript)
   overall = history.reviews.last()?.overall else Totals {}
+  baseline = retakes.baseline(overall, student.next_retakes, history.transcript, policy.repeats)
   Assessment {
     id: student.id,
     standing: standing_after(history.reviews),
@@ -53,6 +60,7 @@ pub fn assess(policy: Policy, student: Student) -> Assessment {
     credits_to_earn: max(policy.program_credits - overall.earned, 0),
     credits_to_go: policy.credits_to_go(overall),
     spare_credits: policy.spare_credits(overall),
-    next_term: needs.next_term(policy, overall, student.next_load),
+    baseline,
+    next_term: needs.next_term(policy, baseline, student.next_load, student.retaken_credits()),
   }
 }

@@ -1,4 +1,5 @@
-import ./samples { term_of, usual }
+import ./repeats { RepeatRule }
+import ./samples { retaking, suspended, term_of, term_with, usual, warned }
 
 test "a student with no terms is in good standing" {
   assessment = assess(usual, Student { id: "new", terms: [] })
@@ -12,4 +13,32 @@ test "the outlook starts from the last term, and uses the planned load" {
   expect assessment.standing == :warning
   expect assessment.credits_to_go == 117 and assessment.spare_credits == 57
   expect assessment.next_term == Needs { load: 6, term_gpa: 3, credits_to_pass: 5.04 }
+}
+
+test "retakes bring the GPA within reach, but not the credits" {
+  student = Student { ..suspended, next_load: 12 }
+  expect assess(usual, student).next_term
+    == Needs { load: 12, term_gpa: none, credits_to_pass: none }
+  expect assess(usual, retaking(student, [("ART", 6), ("bio", 6)])).next_term
+    == Needs { load: 12, retaken: 12, term_gpa: 3, credits_to_pass: none }
+}
+
+test "retakes lower the GPA needed only where a repeat replaces a grade" {
+  policy = Policy { ..usual, repeats: each(RepeatRule.all) }
+  expect assess(policy, warned).next_term == Needs { load: 6, term_gpa: 4, credits_to_pass: 5.07 }
+  expect assess(policy, retaking(warned, [("ART", 3), ("BIO", 3)])).next_term == Needs {
+    load: 6,
+    retaken: 6,
+    term_gpa: if policy.repeats is :every_attempt { 4 } else { 2 },
+    credits_to_pass: 5.07,
+  }
+}
+
+test "a retake replaces no more credits than it has, or than the largest F had" {
+  expect assess(usual, retaking(warned, [("ART", 1.5)])).next_term.term_gpa == 3.5
+  expect assess(usual, retaking(warned, [("ART", 6)])).next_term.term_gpa == 3
+
+  again = [term_with("2", [("ART", 2, :f)]), term_with("3", [("ART", 5, :withdrawn)])]
+  student = retaking(Student { ..warned, terms: warned.terms + again }, [("ART", 6)])
+  expect assess(usual, student).next_term.term_gpa == 3
 }

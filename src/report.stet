@@ -138,10 +138,15 @@ fn plan_targets(plan: Plan) -> Text {
 }
 
 fn needed_results(needs: Needs) -> Text {
+  load = if needs.retaken > 0 {
+    "{credits(needs.load)} credits, {credits(needs.retaken)} of them retaken"
+  } else {
+    "{credits(needs.load)} new credits"
+  }
+
   // A W or a P would leave fewer credits to raise the GPA with, so the same figures might not do.
   // Nor might they after a late grade or a transfer, which change the totals that they start from.
-  load = "{credits(needs.load)} new credits, all with letter grades"
-  "To meet the standards next term, on a load of {load}:\n" + indented([
+  "To meet the standards next term, on a load of {load}, all with letter grades:\n" + indented([
     "Term GPA: {at_least(needs.term_gpa?.text())}",
     "Credits to pass: {at_least(needs.credits_to_pass.map(amount => credits(amount)))}",
     "These assume no late grades and no transfers",

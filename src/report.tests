@@ -1,12 +1,16 @@
 import ./grades { Grade }
 import ./progress { assess }
 import ./records { Resolution, Student, Term }
-import ./samples { term_of, usual }
+import ./samples { retaking, term_of, usual, warned }
 
 const plan = Plan { min_gpa: 2.5, min_completion: 75, min_credits: 6, terms: 3 }
 
 fn report_on(terms: [Term], policy: Policy = usual) -> Text {
   render(policy, assess(policy, Student { id: "ann", terms }))
+}
+
+fn report_for(student: Student, policy: Policy = usual) -> Text {
+  render(policy, assess(policy, student))
 }
 
 // Two failed terms, and then `third` under the plan.
@@ -215,4 +219,15 @@ test "on probation, an approved appeal changes nothing unless it has a plan, eve
   report = render(usual, assessment)
   expect report.count(changed_nothing) == Int(second is none)
   expect report.contains("{changed_nothing}\n  Credits to go") == (second is none)
+}
+
+test "the needs' heading says how much of the load is retaken" {
+  expect report_for(retaking(warned, [("ART", 3), ("BIO", 3)])).lines().last_items(4) == [
+    "  To meet the standards next term, on a load of 6 credits, 6 of them retaken, "
+      + "all with letter grades:",
+    "    Term GPA: at least 2.00",
+    "    Credits to pass: at least 5.07",
+    "    These assume no late grades and no transfers",
+  ]
+  expect report_for(retaking(warned, [("ART", 1.5)])).contains("6 credits, 1.5 of them retaken,")
 }

@@ -1,7 +1,8 @@
 // The failed courses that a student plans to take again next term.
 import ./entries { Entry, attempts_in }
 import ./records { Retake, Student }
-import ./totals { Attempt }
+import ./repeats { RepeatRule, course_totals, gpa_units }
+import ./totals { Attempt, Totals }
 import ./transcript { CourseKey, Transcript, course_key }
 
 pub type RetakeFault = listed_twice | passed | incomplete | never_failed
@@ -71,4 +72,43 @@ fn fault_in(attempts: [Attempt]) -> RetakeFault? {
   if for_credit.any(attempt => attempt.grade is :incomplete) { return :incomplete }
   if not for_credit.any(attempt => attempt.grade is :f) { return :never_failed }
   none
+}
+
+// The hundredths of a credit that a letter grade for `units` more of the course would replace.
+pub spec fn replaced_units(earlier: [Attempt], units: Int, rule: RepeatRule) -> Int {
+  if rule is :every_attempt { 0 } else { min(units, gpa_units(earlier, rule)) }
+}
+
+pub spec fn replaced_by(retakes: [Retake], record: [Entry], rule: RepeatRule) -> Int {
+  retakes.sum(
+    retake => replaced_units(
+      attempts_in(record, course_key(retake.course)),
+      retake.credits.units,
+      rule,
+    )
+  )
+}
+
+// Takes the Fs that the retakes will replace out of the GPA. A retaken course has no grade points
+// or earned credits to lose, so it then adds to these totals just as a new course does.
+pub fn baseline(
+  overall: Totals,
+  retakes: [Retake],
+  transcript: Transcript,
+  rule: RepeatRule,
+) -> Totals {
+  claim result.is_without_failures(overall, replaced_by(retakes, transcript.entries, rule))
+
+  if rule is :every_attempt { return overall }
+
+  var graded = overall.graded
+  for at, retake in retakes {
+    invariant graded.units
+      == overall.graded.units - replaced_by(retakes[..at], transcript.entries, rule)
+
+    failed = course_totals(transcript.attempts(course_key(retake.course)), rule).graded
+    graded -= min(retake.credits, failed)
+  }
+
+  Totals { ..overall, graded }
 }

@@ -202,7 +202,14 @@ pub proof fn needed_results_give_good_standing(
     results,
     reassessed.overall(),
   )
-  needs_are_exact(policy, student.next_load, assessed.overall(), results, reassessed.overall())
+  needs_are_exact(
+    policy,
+    student.next_load,
+    assessed.next_term.retaken,
+    assessed.baseline,
+    results,
+    reassessed.overall(),
+  )
   good_standing_is_earned(policy, later, reassessed, student.terms.size)
 }
 

@@ -26,6 +26,14 @@ pub fn retaking(student: Student, rows: [(Name, Load)]) -> Student {
   Student { ..student, next_retakes: rows.map(((course, credits)) => Retake { course, credits }) }
 }
 
+pub const suspended = Student {
+  id: "ann",
+  terms: [
+    term_with("Fall", [("ART", 6, :f), ("BIO", 6, :f)]),
+    term_with("Spring", [("CHEM", 6, :f), ("ENG", 6, :c)]),
+  ],
+}
+
 pub const warned = Student {
   id: "ann",
   terms: [term_with("Fall", [("ART", 3, :f), ("BIO", 3, :f), ("ENG", 9, :c)])],

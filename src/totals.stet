@@ -70,6 +70,12 @@ pub spec fn Totals.combines(self, a: Totals, b: Totals) -> Bool {
     and @points.units == a.points.units + b.points.units
 }
 
+// Whether these are `all`, with this many hundredths of a credit of Fs left out of the GPA.
+pub spec fn Totals.is_without_failures(self, all: Totals, units: Int) -> Bool {
+  (@attempted, @earned, @pending, @points) == (all.attempted, all.earned, all.pending, all.points)
+    and @graded.units == all.graded.units - units
+}
+
 // Whether points ÷ graded credits is at least this many hundredths.
 pub spec fn Totals.reaches_gpa(self, hundredths: Int) -> Bool {
   @points.units >= hundredths * @graded.units
