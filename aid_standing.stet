@@ -10,6 +10,7 @@ import ./src/policy as policies
 import ./src/posting
 import ./src/progress
 import ./src/records
+import ./src/recovery
 import ./src/repeats
 import ./src/report
 import ./src/retakes
@@ -42,6 +43,7 @@ pub fn render(policy: Policy, assessment: Assessment) -> Text { report.render(po
 pub type Cohort = cohort.Cohort
 pub type Students = cohort.Students
 pub type Policy = policies.Policy
+pub type RecoveryLimits = policies.RecoveryLimits
 pub type RepeatRule = repeats.RepeatRule
 pub type Student = records.Student
 pub type Term = records.Term
@@ -65,6 +67,8 @@ pub type Standard = policies.Standard
 pub type PlanTarget = standing.PlanTarget
 pub type Totals = totals.Totals
 pub type Needs = needs.Needs
+pub type Recovery = recovery.Recovery
+pub type Proposal = recovery.Proposal
 pub type NothingToResolve = history.NothingToResolve
 pub type ListedTwice = history.ListedTwice
 pub type InvalidRetakes = retakes.InvalidRetakes

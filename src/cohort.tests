@@ -94,3 +94,17 @@ test "next term's retakes are read, and must have credits" {
   expect refusal(`"next_load"`, planned.replace("1.5", "0"))
     == `"students[0].next_retakes[0].credits": must be more than 0`
 }
+
+test "a policy's recovery needs both limits, each in its range" {
+  (limits, outcome) = each(
+    (`"max_gpa": 2, "max_terms": 1`, "accepted"),
+    (`"max_gpa": 4, "max_terms": 20`, "accepted"),
+    (`"max_gpa": 1.99, "max_terms": 4`, `"policy": recovery.max_gpa can't be less than min_gpa`),
+    (`"max_gpa": 4.01, "max_terms": 4`, `"policy.recovery.max_gpa": must be 0 to 4`),
+    (`"max_gpa": 3, "max_terms": 0`, `"policy.recovery.max_terms": must be 1 to 20`),
+    (`"max_gpa": 3, "max_terms": 21`, `"policy.recovery.max_terms": must be 1 to 20`),
+    (`"max_gpa": 3`, `"policy.recovery.max_terms": is needed`),
+    (`"max_terms": 4`, `"policy.recovery.max_gpa": is needed`),
+  )
+  expect refusal(`"repeats"`, `"recovery": {` + limits + `}, "repeats"`) == outcome
+}

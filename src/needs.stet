@@ -2,8 +2,9 @@
 // transfers, and that open incompletes stay open. They start from totals that leave out the Fs that
 // retakes will replace, so the whole load counts as new courses would.
 import ./policy { Policy }
+import ./standing { TermCount }
 import ./totals { Totals }
-import ./units { Credits, Gpa, Load, grade_points }
+import ./units { Credits, Gpa, Load, grade_points, least_share }
 
 // A result is none if it's out of reach on this load.
 pub data Needs {
@@ -25,7 +26,7 @@ pub fn next_term(policy: Policy, totals: Totals, planned: Load?, retaken: Credit
     result.load == policy.usual_load
   }
 
-  load = planned else default_load(policy, totals)
+  load = term_load(policy, totals, planned, 1)
   Needs {
     load,
     retaken,
@@ -34,13 +35,24 @@ pub fn next_term(policy: Policy, totals: Totals, planned: Load?, retaken: Credit
   }
 }
 
-// Close to the limit, a full load would break it whatever the results were.
-fn default_load(policy: Policy, totals: Totals) -> Load {
-  room = policy.credit_limit - totals.attempted
+pub spec fn load_units(policy: Policy, totals: Totals, planned: Load?, terms: TermCount) -> Int {
+  if planned is some(given) { return given.units }
+  room = policy.credit_limit.units - totals.attempted.units
+  if room >= terms { min(policy.usual_load.units, room / terms) } else { policy.usual_load.units }
+}
+
+// The load for each of this many terms.
+pub fn term_load(policy: Policy, totals: Totals, planned: Load?, terms: TermCount) -> Load {
+  claim result.units == load_units(policy, totals, planned, terms)
+
+  if planned is some(given) { return given }
+
+  // Close to the limit, a full load would break it whatever the results were.
+  room = (policy.credit_limit - totals.attempted).div(terms, :down)
   if 0 < room < policy.usual_load { room } else { policy.usual_load }
 }
 
-fn gpa_needed(policy: Policy, totals: Totals, load: Load) -> Gpa? {
+pub fn gpa_needed(policy: Policy, totals: Totals, load: Load) -> Gpa? {
   // A term GPA is enough just when it's at least the result.
   claim every gpa: Gpa {
     (result is some(needed) and gpa >= needed)
@@ -52,7 +64,7 @@ fn gpa_needed(policy: Policy, totals: Totals, load: Load) -> Gpa? {
   if hundredths <= 400 { Gpa.units(hundredths) } else { none }
 }
 
-fn credits_needed(policy: Policy, totals: Totals, load: Load) -> Credits? {
+pub fn credits_needed(policy: Policy, totals: Totals, load: Load) -> Credits? {
   // A number of passed credits is enough for both standards just when it's at least the result.
   claim every term: Totals {
     if term.attempted == load and term.pending == 0 {
@@ -68,8 +80,7 @@ fn credits_needed(policy: Policy, totals: Totals, load: Load) -> Credits? {
   room = policy.credit_limit - attempted
   if room < 0 { return none }
 
-  for_completion =
-    Credits.units((attempted.units * policy.min_completion.units).ceil_div(10_000)) - totals.earned
+  for_completion = least_share(attempted, policy.min_completion) - totals.earned
   for_limit = policy.credits_to_go(totals) - room
   least = max(max(for_completion, for_limit), 0)
   if least <= load { least } else { none }

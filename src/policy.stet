@@ -3,14 +3,20 @@ import ./repeats { RepeatRule }
 import ./totals { Totals }
 import ./units { Credits, GivenCredits, Gpa, Load, Percent }
 
+// The most that a proposed recovery plan may ask.
+pub data RecoveryLimits { max_gpa: Gpa, max_terms: Int where 1 <= it <= 20 }
+
 pub data Policy {
   min_gpa: Gpa,
   min_completion: Percent,
   program_credits: GivenCredits,  // What a student has to earn to finish.
   credit_limit: GivenCredits,     // The ceiling on attempted credits.
   repeats: RepeatRule = :latest,
-  usual_load: Load = 12,  // For a student whose next load isn't known.
-} where program_credits <= credit_limit, "credit_limit can't be less than program_credits"
+  usual_load: Load = 12,             // For a student whose next load isn't known.
+  recovery: RecoveryLimits? = none,  // With none, no plan is proposed.
+}
+  where program_credits <= credit_limit, "credit_limit can't be less than program_credits",
+    min_gpa <= (recovery?.max_gpa else min_gpa), "recovery.max_gpa can't be less than min_gpa"
 
 pub type Standard = gpa | completion | credit_limit
 
@@ -20,6 +26,25 @@ pub spec fn Policy.is_reached(self, standard: Standard, totals: Totals) -> Bool 
     :gpa => totals.reaches_gpa(@min_gpa.units)
     :completion => totals.reaches_completion(@min_completion)
     :credit_limit => @shortest_finish(totals) <= @credit_limit.units
+  }
+}
+
+// The same, after more new credits with letter grades. All three figures are in hundredths.
+pub spec fn Policy.is_reached_after(
+  self,
+  standard: Standard,
+  totals: Totals,
+  more: Int,
+  gpa: Int,
+  passed: Int,
+) -> Bool {
+  attempted = totals.attempted.units + more
+  earned = totals.earned.units + passed
+  to_go = max(@program_credits.units - earned - totals.pending.units, 0)
+  match standard {
+    :gpa => totals.points.units + gpa * more >= @min_gpa.units * (totals.graded.units + more)
+    :completion => earned * 100 * 100 >= @min_completion.units * attempted
+    :credit_limit => attempted + to_go <= @credit_limit.units
   }
 }
 

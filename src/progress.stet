@@ -4,6 +4,7 @@ import ./needs { Needs }
 import ./policy { Policy }
 import ./posting { can_post, record_of }
 import ./records { Student }
+import ./recovery { Recovery, propose }
 import ./retakes { are_allowed, check_retakes, replaced_by }
 import ./standing { Standing }
 import ./totals { Totals }
@@ -18,6 +19,7 @@ pub data Assessment {
   spare_credits: Credits,  // How many can go unearned. It's negative if the limit can't be kept.
   baseline: Totals,  // What later terms add to. It leaves out the Fs that retakes will replace.
   next_term: Needs,
+  recovery: Recovery?,  // It's none if the student doesn't need one, or the policy has none.
 }
 
 // The totals at the end of the last term.
@@ -41,6 +43,13 @@ pub spec fn Assessment.is_of(self, policy: Policy, student: Student) -> Bool {
     and @next_term.retaken == student.next_retakes.sum(retake => retake.credits)
     and needs.next_term(policy, @baseline, student.next_load, @next_term.retaken) returns _
     and @next_term == needs.next_term(policy, @baseline, student.next_load, @next_term.retaken)
+    and @has_recovery_for(policy, student)
+}
+
+pub spec fn Assessment.has_recovery_for(self, policy: Policy, student: Student) -> Bool {
+  limits = policy.recovery else return @recovery is none
+  if @standing is :good and policy.is_satisfied_by(@overall()) { return @recovery is none }
+  @recovery is some(found) and found.is_shortest(policy, limits, @baseline, student.next_load)
 }
 
 pub fn assess(policy: Policy, student: Student) -> Assessment {
@@ -53,14 +62,21 @@ pub fn assess(policy: Policy, student: Student) -> Assessment {
   check_retakes(student, history.transcript)
   overall = history.reviews.last()?.overall else Totals {}
   baseline = retakes.baseline(overall, student.next_retakes, history.transcript, policy.repeats)
+  standing = standing_after(history.reviews)
+  is_behind = standing is not :good or not policy.shortfalls(overall).is_empty()
   Assessment {
     id: student.id,
-    standing: standing_after(history.reviews),
+    standing,
     terms: history.reviews,
     credits_to_earn: max(policy.program_credits - overall.earned, 0),
     credits_to_go: policy.credits_to_go(overall),
     spare_credits: policy.spare_credits(overall),
     baseline,
     next_term: needs.next_term(policy, baseline, student.next_load, student.retaken_credits()),
+    recovery: if is_behind and policy.recovery is some(limits) {
+      propose(policy, limits, baseline, student.next_load)
+    } else {
+      none
+    },
   }
 }

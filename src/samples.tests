@@ -1,10 +1,14 @@
 // A policy and terms for the tests of several modules.
 import ./grades { Grade }
-import ./policy { Policy }
+import ./policy { Policy, RecoveryLimits }
 import ./records { CourseResult, Name, Retake, Student, Term }
-import ./units { GivenCredits, Load }
+import ./units { GivenCredits, Gpa, Load }
 
 pub const usual = Policy { min_gpa: 2, min_completion: 67, program_credits: 120, credit_limit: 180 }
+
+pub fn recovering(max_gpa: Gpa = 3, max_terms: Int = 4) -> Policy {
+  Policy { ..usual, recovery: RecoveryLimits { max_gpa, max_terms } }
+}
 
 // A term of three-credit courses.
 pub fn term_of(name: Name, results: [(Name, Grade)]) -> Term {

@@ -19,3 +19,8 @@ pub type Percent = Decimal(2) where 0 <= it <= 100
 pub fn grade_points(credits: Credits, gpa: Gpa) -> GradePoints {
   GradePoints.units(credits.units * gpa.units)
 }
+
+// The fewest credits that are at least this percentage of the whole.
+pub fn least_share(whole: Credits, rate: Percent) -> Credits {
+  Credits.units((whole.units * rate.units).ceil_div(10_000))
+}

@@ -1,0 +1,125 @@
+// Proposes the shortest plan that brings a student back to the standards.
+import ./needs { credits_needed, gpa_needed, load_units, term_load }
+import ./policy { Policy, RecoveryLimits, Standard }
+import ./standing { Plan, TermCount }
+import ./totals { Totals }
+import ./units { Gpa, Load, Percent, least_share }
+
+// A plan that's ready to approve, and the credits to take in each of its terms.
+pub data Proposal { plan: Plan, load: Load }
+
+pub type Recovery = proposed(Proposal) | no_plan_fits
+
+// Whether these terms end meeting every standard, and none is below the policy's minimums itself.
+// The load, the GPA and the credits passed are for each term, in hundredths.
+pub spec fn recovers(
+  policy: Policy,
+  baseline: Totals,
+  terms: Int,
+  load: Int,
+  gpa: Int,
+  passed: Int,
+) -> Bool {
+  gpa >= policy.min_gpa.units
+    and passed * 100 * 100 >= policy.min_completion.units * load
+    and passed <= load
+    and every standard: Standard {
+      policy.is_reached_after(standard, baseline, terms * load, gpa, terms * passed)
+    }
+}
+
+// Whether the proposal has the least targets that recover in this many terms.
+pub spec fn Proposal.is_least(
+  self,
+  policy: Policy,
+  baseline: Totals,
+  planned: Load?,
+  terms: TermCount,
+) -> Bool {
+  gpa = @plan.min_gpa.units
+  passed = @plan.min_credits.units
+  @plan.terms == terms
+    and @load.units == load_units(policy, baseline, planned, terms)
+    and @plan.min_completion.units == passed * 100 * 100 / @load.units
+    and recovers(policy, baseline, terms, @load.units, gpa, passed)
+    and not recovers(policy, baseline, terms, @load.units, gpa - 1, passed)
+    and not recovers(policy, baseline, terms, @load.units, gpa, passed - 1)
+}
+
+// Whether the most that a plan may ask is enough: every credit passed, at the highest GPA allowed.
+pub spec fn can_fit(
+  policy: Policy,
+  max_gpa: Gpa,
+  baseline: Totals,
+  planned: Load?,
+  terms: TermCount,
+) -> Bool {
+  load = load_units(policy, baseline, planned, terms)
+  recovers(policy, baseline, terms, load, max_gpa.units, load)
+}
+
+pub spec fn Recovery.is_shortest(
+  self,
+  policy: Policy,
+  limits: RecoveryLimits,
+  baseline: Totals,
+  planned: Load?,
+) -> Bool {
+  match self {
+    :proposed(proposal) => proposal.plan.terms is some(terms)
+      and terms <= limits.max_terms
+      and proposal.plan.min_gpa <= limits.max_gpa
+      and proposal.is_least(policy, baseline, planned, terms)
+      and every fewer in 1..terms {
+        not can_fit(policy, limits.max_gpa, baseline, planned, fewer)
+      }
+    :no_plan_fits => every terms in 1..=limits.max_terms {
+      not can_fit(policy, limits.max_gpa, baseline, planned, terms)
+    }
+  }
+}
+
+pub fn propose(
+  policy: Policy,
+  limits: RecoveryLimits,
+  baseline: Totals,
+  planned: Load?,
+) -> Recovery {
+  claim result.is_shortest(policy, limits, baseline, planned)
+
+  // Every length is tried, since the credit limit can rule out a plan that's longer than one that
+  // fits.
+  for terms in 1..=limits.max_terms {
+    if plan_over(policy, limits.max_gpa, baseline, planned, terms) is some(proposal) {
+      return :proposed(proposal)
+    }
+  }
+
+  :no_plan_fits
+}
+
+fn plan_over(
+  policy: Policy,
+  max_gpa: Gpa,
+  baseline: Totals,
+  planned: Load?,
+  terms: TermCount,
+) -> Proposal? {
+  claim (result is not none) == can_fit(policy, max_gpa, baseline, planned, terms)
+  claim if result is some(proposal) {
+    proposal.plan.min_gpa <= max_gpa and proposal.is_least(policy, baseline, planned, terms)
+  }
+
+  load = term_load(policy, baseline, planned, terms)
+  if baseline.attempted + load * terms > policy.credit_limit { return none }
+
+  // Together, the terms need what one term with all of their credits would.
+  together = Load(load * terms)
+  min_gpa = max(try gpa_needed(policy, baseline, together), policy.min_gpa)
+  if min_gpa > max_gpa { return none }
+
+  to_pass = try credits_needed(policy, baseline, together)
+  min_credits = max(to_pass.div(terms, :up), least_share(load, policy.min_completion))
+  min_completion = Percent.units(min_credits.units * 10_000 / load.units)
+  Proposal { plan: Plan { min_gpa, min_completion, min_credits, terms }, load }
+}
