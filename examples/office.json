@@ -1,5 +1,6 @@
 {
-  "policy": {"min_gpa": 2.0, "min_completion": 67, "program_credits": 30, "credit_limit": 45},
+  "policy": {"min_gpa": 2.0, "min_completion": 67, "program_credits": 30, "credit_limit": 45,
+    "recovery": {"max_gpa": 3.0, "max_terms": 4}},
   "students": [
     {"id": "ann", "next_load": 8, "terms": [
       {"name": "Fall 2025", "courses": [

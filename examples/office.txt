@@ -26,6 +26,10 @@ ann: probation, eligible for aid next term
     Term GPA: at least 2.03
     Credits to pass: at least 7.42
     These assume no late grades and no transfers
+  Shortest recovery plan: 1 term of 8 credits, all with letter grades
+    Term GPA: at least 2.03
+    Term completion: at least 92.75%
+    Credits to pass: at least 7.42
 
 bo: suspension, not eligible for aid next term
   Term       Appeal  Aid  Attempted  Earned  GPA  Completion  Ended in
@@ -40,3 +44,4 @@ bo: suspension, not eligible for aid next term
     Term GPA: at least 2.00
     Credits to pass: out of reach on this load
     These assume no late grades and no transfers
+  No recovery plan fits the policy on this load

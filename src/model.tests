@@ -3,9 +3,10 @@ import random { Rng }
 import ./grades { Grade }
 import ./history { TermReview }
 import ./needs { Needs }
-import ./policy { Policy, Standard }
+import ./policy { Policy, RecoveryLimits, Standard }
 import ./progress { Assessment, assess }
 import ./records { CourseResult, Resolution, Retake, Student, Term, Transfer }
+import ./recovery { Proposal, Recovery }
 import ./repeats { RepeatRule }
 import ./report { render }
 import ./standing { Appeal, Plan, Reason, Standing }
@@ -655,4 +656,100 @@ test "with retakes, a term of one grade meets the GPA standard just when the nee
   }
 
   expect tried > 300
+}
+
+// The record after `count` more terms, each at exactly `gpa` and with `passed` credits passed.
+// Their rows are tallied as Fs, so that the rule for repeats decides what they replace.
+fn Model.after_plan(
+  self,
+  policy: Policy,
+  student: Student,
+  count: Int,
+  load: Int,
+  gpa: Int,
+  passed: Int,
+) -> Tally {
+  retaken = student.next_retakes.map(retake => Row {
+    course: number_of(retake.course),
+    credits: retake.credits.units,
+    grade: :f,
+  })
+
+  new = Row { course: -1, credits: count * load - retaken.sum(row => row.credits), grade: :f }
+  var sums = tally(@rows + retaken + [new], policy.repeats)
+  sums.points += count * load * gpa
+  sums.earned += count * passed
+  sums.earnable += count * passed
+  sums
+}
+
+fn Model.load(self, policy: Policy, student: Student, count: Int) -> Int {
+  share = (policy.credit_limit.units - @sums(policy).attempted).floor_div(count)
+  student.next_load?.units
+    else if 0 < share < policy.usual_load.units { share } else { policy.usual_load.units }
+}
+
+// Searches for each target, where the library works it out.
+fn Model.recovery(self, policy: Policy, limits: RecoveryLimits, student: Student) -> Recovery {
+  for count in 1..=limits.max_terms {
+    load = @load(policy, student, count)
+    gpa = List
+      .filled_by(401, units => units)
+      .partition_point(
+        units => units < policy.min_gpa.units
+          or missed_standards(policy, @after_plan(policy, student, count, load, units, load))
+            .has(:gpa)
+      )
+    passed = List
+      .filled_by(load + 1, units => units)
+      .partition_point(
+        units => units * 10_000 / load < policy.min_completion.units
+          or not missed_standards(policy, @after_plan(policy, student, count, load, gpa, units))
+            .is_empty()
+      )
+    if gpa > limits.max_gpa.units or passed > load { continue }
+
+    plan = Plan {
+      min_gpa: Gpa.units(gpa),
+      min_completion: Percent.units(passed * 10_000 / load),
+      min_credits: Credits.units(passed),
+      terms: count,
+    }
+
+    return :proposed(Proposal { plan, load: Credits.units(load) })
+  }
+
+  :no_plan_fits
+}
+
+fn draw_limits(edit rng: Rng, min_gpa: Gpa) -> RecoveryLimits {
+  RecoveryLimits {
+    max_gpa: Gpa.units(min_gpa.units + rng.below(401 - min_gpa.units)),
+    max_terms: 1 + rng.below(20),
+  }
+}
+
+test "the proposals for 3,000 random students agree with the model" {
+  set_time_limit(120s)
+  var several_terms = 0, with_retakes = 0, unfit = 0
+  for seed in 0..3000 {
+    var rng = random.new(seed), policy = draw_policy(edit rng)
+    (student, model) = draw_student(edit rng, seed % 8)
+    without = assess(policy, student)
+    limits = draw_limits(edit rng, policy.min_gpa)
+    policy.recovery = limits
+    if without.standing is :good and missed_standards(policy, model.sums(policy)).is_empty() {
+      expect (seed, assess(policy, student)) == (seed, Assessment { ..without, recovery: none })
+      continue
+    }
+
+    expected = model.recovery(policy, limits, student)
+    expect (seed, assess(policy, student)) == (seed, Assessment { ..without, recovery: expected })
+
+    if expected is :proposed(proposal) and proposal.plan.terms != 1 { several_terms += 1 }
+    if expected is :proposed(_) and not student.next_retakes.is_empty() { with_retakes += 1 }
+    if expected is :no_plan_fits { unfit += 1 }
+  }
+
+  expect several_terms > 100 and with_retakes > 100 and unfit > 100
 }

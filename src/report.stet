@@ -5,6 +5,7 @@ import ./history { TermReview }
 import ./needs { Needs }
 import ./policy { Policy, Standard }
 import ./progress { Assessment }
+import ./recovery { Recovery }
 import ./standing { Appeal, Plan, PlanTarget, Reason, Standing }
 import ./totals { Totals }
 import ./units { Credits, Gpa, Percent }
@@ -110,7 +111,9 @@ fn outlook(policy: Policy, assessment: Assessment) -> Text {
 
   var text = "Credits to go: {remaining_credits(assessment)}, {margin}\n"
   if assessment.standing is :probation(some(plan)) { text.add(plan_targets(plan)) }
-  text + needed_results(assessment.next_term)
+  text.add(needed_results(assessment.next_term))
+  if assessment.recovery is some(recovery) { text.add(recovery_plan(recovery)) }
+  text
 }
 
 fn remaining_credits(assessment: Assessment) -> Text {
@@ -150,6 +153,18 @@ fn needed_results(needs: Needs) -> Text {
     "Term GPA: {at_least(needs.term_gpa?.text())}",
     "Credits to pass: {at_least(needs.credits_to_pass.map(amount => credits(amount)))}",
     "These assume no late grades and no transfers",
+  ])
+}
+
+fn recovery_plan(recovery: Recovery) -> Text {
+  :proposed(proposal) = recovery else return "No recovery plan fits the policy on this load\n"
+  plan = proposal.plan
+  terms = plan.terms else panic("a proposed plan has a number of terms")
+  length = "{terms.with_noun("term", "terms")} of {credits(proposal.load)} credits"
+  "Shortest recovery plan: {length}, all with letter grades\n" + indented([
+    "Term GPA: at least {plan.min_gpa}",
+    "Term completion: at least {percent(plan.min_completion)}",
+    "Credits to pass: at least {credits(plan.min_credits)}",
   ])
 }
 

@@ -1,7 +1,7 @@
 import ./grades { Grade }
 import ./progress { assess }
 import ./records { Resolution, Student, Term }
-import ./samples { retaking, term_of, usual, warned }
+import ./samples { recovering, retaking, suspended, term_of, term_with, usual, warned }
 
 const plan = Plan { min_gpa: 2.5, min_completion: 75, min_credits: 6, terms: 3 }
 
@@ -230,4 +230,27 @@ test "the needs' heading says how much of the load is retaken" {
     "    These assume no late grades and no transfers",
   ]
   expect report_for(retaking(warned, [("ART", 1.5)])).contains("6 credits, 1.5 of them retaken,")
+}
+
+test "a recovery plan, or the lack of one, ends a report that's otherwise the same" {
+  plain = report_for(suspended)
+  expect plain.ends_with("    These assume no late grades and no transfers\n")
+  expect report_for(suspended, recovering())
+    == plain
+      + "  Shortest recovery plan: 3 terms of 12 credits, all with letter grades\n"
+      + "    Term GPA: at least 3.00\n"
+      + "    Term completion: at least 95%\n"
+      + "    Credits to pass: at least 11.4\n"
+  expect report_for(suspended, recovering(max_terms: 2))
+    == plain + "  No recovery plan fits the policy on this load\n"
+}
+
+test "a recovery plan of one term says so" {
+  expect report_for(retaking(warned, [("ART", 3), ("BIO", 3)]), recovering())
+    .contains("  Shortest recovery plan: 1 term of 6 credits, all with letter grades\n")
+}
+
+test "a student who meets the standards is told nothing of a recovery plan" {
+  terms = [term_with("Fall", [("ART", 6, :a), ("BIO", 6, :a)])]
+  expect report_on(terms, recovering()) == report_on(terms)
 }

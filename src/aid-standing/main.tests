@@ -82,6 +82,15 @@ test "retakes that aren't allowed exit with 1, naming the student and the course
   })
 }
 
+test "a recovery limit that's out of range exits with 1" with scenarios {
+  limits = each(`1.99, "max_terms": 4`, `3, "max_terms": 0`, `3, "max_terms": 21`)
+  with_tool(() => {
+    ended = run_command("", input: office.replace(`3.0, "max_terms": 4`, limits))
+    expect (ended.exit_code, ended.stdout) == (1, "")
+    expect ended.stderr.contains("recovery.max_")
+  })
+}
+
 test "a missing file exits with 2, and --help explains the command" with scenarios {
   with_tool(() => {
     expect run_command("x")
