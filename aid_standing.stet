@@ -3,6 +3,7 @@ pub module
 
 import json
 import ./src/cohort
+import ./src/forecast
 import ./src/grades
 import ./src/history
 import ./src/needs
@@ -69,6 +70,7 @@ pub type Totals = totals.Totals
 pub type Needs = needs.Needs
 pub type Recovery = recovery.Recovery
 pub type Proposal = recovery.Proposal
+pub type Forecast = forecast.Forecast
 pub type NothingToResolve = history.NothingToResolve
 pub type ListedTwice = history.ListedTwice
 pub type InvalidRetakes = retakes.InvalidRetakes

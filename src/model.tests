@@ -1,5 +1,6 @@
 // Compares the library with a slow model in whole numbers, which calls none of its code.
 import random { Rng }
+import ./forecast { Forecast }
 import ./grades { Grade }
 import ./history { TermReview }
 import ./needs { Needs }
@@ -752,4 +753,48 @@ test "the proposals for 3,000 random students agree with the model" {
   }
 
   expect several_terms > 100 and with_retakes > 100 and unfit > 100
+}
+
+fn Model.forecast(self, policy: Policy, student: Student, standing: Standing) -> Forecast? {
+  :probation(some(plan)) = standing else return none
+  count = try plan.terms
+  load = max(@load(policy, student, count), plan.min_credits.units)
+  var passed = plan.min_credits.units
+  while passed * 10_000 / load < plan.min_completion.units { passed += 1 }
+
+  sums = @after_plan(policy, student, count, load, plan.min_gpa.units, passed)
+  Forecast {
+    load: Credits.units(load),
+    gpa: Gpa.units(sums.points / sums.graded),
+    completion: Percent.units(sums.earned * 10_000 / sums.attempted),
+    attempted_hundredths: sums.attempted,
+    credits_to_go: Credits.units(shortest_finish(policy, sums) - sums.attempted),
+    shortfalls: missed_standards(policy, sums),
+  }
+}
+
+test "the checks of 3,000 random students' approved plans agree with the model" {
+  set_time_limit(120s)
+  var short = 0, enough = 0
+  for seed in 0..3000 {
+    var rng = random.new(seed), policy = draw_policy(edit rng)
+    if seed % 2 == 0 { policy.credit_limit = 180 }
+
+    // Few drawn records end on a plan, so each gets a term off with one more appeal.
+    (drawn, model) = draw_student(edit rng, 3 + seed % 5)
+    student = Student {
+      ..drawn,
+      terms: drawn.terms + [Term { name: "off", appeal: draw_appeal(edit rng) }],
+    }
+
+    assessment = assess(policy, student)
+    expected = model.forecast(policy, student, assessment.standing)
+    expect (seed, assessment.plan_forecast) == (seed, expected)
+
+    ends_short = expected is some(ending) and not ending.shortfalls.is_empty()
+    expect (seed, render(policy, assessment).contains("Just meeting")) == (seed, ends_short)
+    if ends_short { short += 1 } else if expected is not none { enough += 1 }
+  }
+
+  expect short > 100 and enough > 10
 }

@@ -1,4 +1,5 @@
 // The library's main call, which turns a student's record into a standing. It uses no ports.
+import ./forecast { Forecast, just_meeting }
 import ./history { TermReview, is_replay, replay, standing_after }
 import ./needs { Needs }
 import ./policy { Policy }
@@ -19,7 +20,8 @@ pub data Assessment {
   spare_credits: Credits,  // How many can go unearned. It's negative if the limit can't be kept.
   baseline: Totals,  // What later terms add to. It leaves out the Fs that retakes will replace.
   next_term: Needs,
-  recovery: Recovery?,  // It's none if the student doesn't need one, or the policy has none.
+  recovery: Recovery?,       // It's none if the student doesn't need one, or the policy has none.
+  plan_forecast: Forecast?,  // For a student on probation whose plan has a number of terms.
 }
 
 // The totals at the end of the last term.
@@ -44,12 +46,19 @@ pub spec fn Assessment.is_of(self, policy: Policy, student: Student) -> Bool {
     and needs.next_term(policy, @baseline, student.next_load, @next_term.retaken) returns _
     and @next_term == needs.next_term(policy, @baseline, student.next_load, @next_term.retaken)
     and @has_recovery_for(policy, student)
+    and @has_forecast_for(policy, student)
 }
 
 pub spec fn Assessment.has_recovery_for(self, policy: Policy, student: Student) -> Bool {
   limits = policy.recovery else return @recovery is none
   if @standing is :good and policy.is_satisfied_by(@overall()) { return @recovery is none }
   @recovery is some(found) and found.is_shortest(policy, limits, @baseline, student.next_load)
+}
+
+pub spec fn Assessment.has_forecast_for(self, policy: Policy, student: Student) -> Bool {
+  :probation(some(plan)) = @standing else return @plan_forecast is none
+  terms = plan.terms else return @plan_forecast is none
+  @plan_forecast is some(found) and found.is_of(policy, plan, terms, @baseline, student.next_load)
 }
 
 pub fn assess(policy: Policy, student: Student) -> Assessment {
@@ -75,6 +84,11 @@ pub fn assess(policy: Policy, student: Student) -> Assessment {
     next_term: needs.next_term(policy, baseline, student.next_load, student.retaken_credits()),
     recovery: if is_behind and policy.recovery is some(limits) {
       propose(policy, limits, baseline, student.next_load)
+    } else {
+      none
+    },
+    plan_forecast: if standing is :probation(some(plan)) and plan.terms is some(terms) {
+      just_meeting(policy, plan, terms, baseline, student.next_load)
     } else {
       none
     },

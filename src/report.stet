@@ -1,6 +1,7 @@
 // Writes an assessment for a person to read.
 import printf { replace_control_chars }
 import unicode
+import ./forecast { Forecast }
 import ./history { TermReview }
 import ./needs { Needs }
 import ./policy { Policy, Standard }
@@ -68,34 +69,35 @@ fn explanation(policy: Policy, review: TermReview) -> Text {
 
 fn shortfall(policy: Policy, standard: Standard, overall: Totals) -> Text {
   match standard {
-    :gpa => low_gpa(overall, policy.min_gpa)
-    :completion => low_completion(overall, policy.min_completion)
-    :credit_limit =>
-      "{credits_used(policy, overall)}, and the limit is {credits(policy.credit_limit)}"
+    :gpa => low_gpa(overall.gpa(), policy.min_gpa)
+    :completion => low_completion(overall.completion(), policy.min_completion)
+    :credit_limit => over_limit(policy, overall.attempted.units, policy.credits_to_go(overall))
   }
 }
 
-fn credits_used(policy: Policy, overall: Totals) -> Text {
-  to_go = policy.credits_to_go(overall)
-  if to_go == 0 { return "{credits(overall.attempted)} credits were attempted" }
-  "finishing takes at least {credits(overall.attempted + to_go)} attempted credits"
+fn over_limit(policy: Policy, attempted_hundredths: i128, to_go: Credits) -> Text {
+  hundredths = attempted_hundredths + to_go.units
+  total = "{hundredths / 100}.{Int(hundredths % 100).zero_pad(2)}".without_trailing_zeros()
+  limit = "the limit is {credits(policy.credit_limit)}"
+  if to_go == 0 { return "{total} credits were attempted, and {limit}" }
+  "finishing takes at least {total} attempted credits, and {limit}"
 }
 
 fn missed_target(plan: Plan, target: PlanTarget, term: Totals) -> Text {
   match target {
-    :gpa => "term {low_gpa(term, plan.min_gpa)}"
-    :completion => "term {low_completion(term, plan.min_completion)}"
+    :gpa => "term {low_gpa(term.gpa(), plan.min_gpa)}"
+    :completion => "term {low_completion(term.completion(), plan.min_completion)}"
     :credits => "passed {credits(term.earned)} of the plan's {credits(plan.min_credits)} credits"
   }
 }
 
-fn low_gpa(totals: Totals, minimum: Gpa) -> Text {
-  gpa = totals.gpa() else panic("only a GPA that exists can fall short")
+fn low_gpa(figure: Gpa?, minimum: Gpa) -> Text {
+  gpa = figure else panic("only a GPA that exists can fall short")
   "GPA {gpa} is below {minimum}"
 }
 
-fn low_completion(totals: Totals, minimum: Percent) -> Text {
-  rate = totals.completion() else panic("only a rate that exists can fall short")
+fn low_completion(figure: Percent?, minimum: Percent) -> Text {
+  rate = figure else panic("only a rate that exists can fall short")
   "completion {percent(rate)} is below {percent(minimum)}"
 }
 
@@ -111,6 +113,7 @@ fn outlook(policy: Policy, assessment: Assessment) -> Text {
 
   var text = "Credits to go: {remaining_credits(assessment)}, {margin}\n"
   if assessment.standing is :probation(some(plan)) { text.add(plan_targets(plan)) }
+  if assessment.plan_forecast is some(forecast) { text.add(plan_shortfalls(policy, forecast)) }
   text.add(needed_results(assessment.next_term))
   if assessment.recovery is some(recovery) { text.add(recovery_plan(recovery)) }
   text
@@ -138,6 +141,24 @@ fn plan_targets(plan: Plan) -> Text {
   }
 
   "{heading}:\n" + indented(targets)
+}
+
+fn plan_shortfalls(policy: Policy, forecast: Forecast) -> Text {
+  if forecast.shortfalls.is_empty() { return "" }
+
+  load = "{credits(forecast.load)} credits a term"
+  var lines: List<Text> = ["Just meeting the plan, on {load}, ends short of the standards:"]
+  for standard in forecast.shortfalls {
+    line = match standard {
+      :gpa => low_gpa(forecast.gpa, policy.min_gpa)
+      :completion => low_completion(forecast.completion, policy.min_completion)
+      :credit_limit => over_limit(policy, forecast.attempted_hundredths, forecast.credits_to_go)
+    }
+
+    lines.push("  {line}")
+  }
+
+  indented(lines)
 }
 
 fn needed_results(needs: Needs) -> Text {

@@ -1,7 +1,9 @@
 import ./grades { Grade }
 import ./progress { assess }
 import ./records { Resolution, Student, Term }
-import ./samples { recovering, retaking, suspended, term_of, term_with, usual, warned }
+import ./samples {
+  back_on, modest_plan, recovering, retaking, suspended, term_of, term_with, usual, warned,
+}
 
 const plan = Plan { min_gpa: 2.5, min_completion: 75, min_credits: 6, terms: 3 }
 
@@ -43,6 +45,8 @@ test "the report gives the standing, the reasons and the results needed" {
         Term GPA: at least 2.50
         Term completion: at least 75%
         Credits to pass: at least 6
+        Just meeting the plan, on 12 credits a term, ends short of the standards:
+          completion 66.66% is below 67%
       To meet the standards next term, on a load of 12 new credits, all with letter grades:
         Term GPA: at least 1.75
         Credits to pass: at least 10.08
@@ -253,4 +257,48 @@ test "a recovery plan of one term says so" {
 test "a student who meets the standards is told nothing of a recovery plan" {
   terms = [term_with("Fall", [("ART", 6, :a), ("BIO", 6, :a)])]
   expect report_on(terms, recovering()) == report_on(terms)
+}
+
+test "a plan that would end short says so after its targets" {
+  expect report_for(back_on(modest_plan), recovering()).cut_text("limit of 180\n").1 == """
+      To meet the plan in each of the next 2 terms:
+        Term GPA: at least 2.50
+        Term completion: at least 75%
+        Just meeting the plan, on 12 credits a term, ends short of the standards:
+          GPA 1.80 is below 2.00
+          completion 60% is below 67%
+      To meet the standards next term, on a load of 12 new credits, all with letter grades:
+        Term GPA: at least 4.00
+        Credits to pass: out of reach on this load
+        These assume no late grades and no transfers
+      Shortest recovery plan: 2 terms of 12 credits, all with letter grades
+        Term GPA: at least 3.00
+        Term completion: at least 92.5%
+        Credits to pass: at least 11.1
+
+    """
+}
+
+test "a plan that's enough, or has no end, isn't said to end short" {
+  approved = each(
+    Plan { min_gpa: 3, min_completion: 95, min_credits: 11.4, terms: 3 },
+    Plan { ..modest_plan, terms: none },
+  )
+  report = report_for(back_on(approved), recovering())
+  expect report.contains("To meet the plan") and not report.contains("Just meeting the plan")
+}
+
+test "a plan that would break the credit limit says so" {
+  expect report_for(back_on(Plan { ..modest_plan, min_credits: 11.48 }), Policy {
+    ..usual,
+    credit_limit: 139,
+  }).contains("\n      finishing takes at least 139.04 attempted credits, and the limit is 139\n")
+}
+
+test "the longest plan on the largest load is reported exactly" {
+  student = Student { ..back_on(Plan { ..modest_plan, terms: Int.max_value() }), next_load: 10_000 }
+  expect report_for(student).contains(
+    "ends short of the standards:\n"
+      + "      92233720368547758060036 credits were attempted, and the limit is 180\n"
+  )
 }

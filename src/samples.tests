@@ -2,6 +2,7 @@
 import ./grades { Grade }
 import ./policy { Policy, RecoveryLimits }
 import ./records { CourseResult, Name, Retake, Student, Term }
+import ./standing { Plan }
 import ./units { GivenCredits, Gpa, Load }
 
 pub const usual = Policy { min_gpa: 2, min_completion: 67, program_credits: 120, credit_limit: 180 }
@@ -36,6 +37,14 @@ pub const suspended = Student {
     term_with("Fall", [("ART", 6, :f), ("BIO", 6, :f)]),
     term_with("Spring", [("CHEM", 6, :f), ("ENG", 6, :c)]),
   ],
+}
+
+pub const modest_plan = Plan { min_gpa: 2.5, min_completion: 75, terms: 3 }
+
+// The suspended student, after a term of Bs under an approved plan.
+pub fn back_on(plan: Plan) -> Student {
+  summer = Term { ..term_with("Summer", [("HIS", 12, :b)]), appeal: :approved(plan) }
+  Student { ..suspended, terms: suspended.terms + [summer] }
 }
 
 pub const warned = Student {
