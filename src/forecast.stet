@@ -63,6 +63,10 @@ pub fn just_meeting(
   gpa = Gpa.units(Int(points / (taken + baseline.graded.units)))
   completion = Percent.units(Int(earned * 10_000 / attempted))
 
+  // A figure that's rounded down is below a threshold just when the real one is.
+  proof rounding_keeps_order(points, taken + baseline.graded.units, policy.min_gpa.units)
+  proof rounding_keeps_order(earned * 10_000, attempted, policy.min_completion.units)
+
   Forecast {
     load,
     gpa,
@@ -75,4 +79,10 @@ pub fn just_meeting(
       :credit_limit => attempted + to_go > policy.credit_limit.units
     }),
   }
+}
+
+proof fn rounding_keeps_order(part: Int, whole: Int, threshold: Int) {
+  require part >= 0, whole > 0
+
+  claim (part / whole < threshold) == (part < threshold * whole)
 }

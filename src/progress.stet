@@ -38,6 +38,7 @@ pub spec fn Assessment.is_of(self, policy: Policy, student: Student) -> Bool {
     and @credits_to_earn.units == max(policy.program_credits.units - @overall().earned.units, 0)
     and @credits_to_go.units == finish - @overall().attempted.units
     and @spare_credits.units == policy.credit_limit.units - finish
+    and are_allowed(student, record_of(student.terms))
     and @baseline.is_without_failures(
       @overall(),
       replaced_by(student.next_retakes, record_of(student.terms), policy.repeats),

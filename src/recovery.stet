@@ -123,3 +123,25 @@ fn plan_over(
   min_completion = Percent.units(min_credits.units * 10_000 / load.units)
   Proposal { plan: Plan { min_gpa, min_completion, min_credits, terms }, load }
 }
+
+pub proof fn only_one_is_shortest(
+  policy: Policy,
+  limits: RecoveryLimits,
+  baseline: Totals,
+  planned: Load?,
+  a: Recovery,
+  b: Recovery,
+) {
+  require a.is_shortest(policy, limits, baseline, planned)
+  require b.is_shortest(policy, limits, baseline, planned)
+
+  claim a == b
+
+  if a is :proposed(proposal) and proposal.plan.terms is some(terms) {
+    prove can_fit(policy, limits.max_gpa, baseline, planned, terms)
+  }
+
+  if b is :proposed(proposal) and proposal.plan.terms is some(terms) {
+    prove can_fit(policy, limits.max_gpa, baseline, planned, terms)
+  }
+}

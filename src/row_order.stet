@@ -7,10 +7,11 @@ import ./grades { Grade }
 import ./history { TermReview, is_replay }
 import ./policy { Policy }
 import ./posting { entries_for, given_in, lists_each_once, record_of, with_late_grades }
-import ./records { CourseResult, Resolution, Term }
+import ./records { CourseResult, Resolution, Retake, Term }
 import ./repeats {
   RepeatRule, earnable_units, earned_units, gpa_points, gpa_units, highest_value, latest_value,
 }
+import ./retakes { replaced_by }
 import ./totals { Attempt, Totals }
 import ./transcript { CourseKey, course_key }
 
@@ -94,6 +95,21 @@ proof fn reordering_keeps_totals(
   alike_courses_are_reordered(record_of(a), record_of(b))
   only_credits_add_up(by_course(record_of(a)), rule)
   only_credits_add_up(by_course(record_of(b)), rule)
+}
+
+pub proof fn reordering_keeps_replaced(a: [Term], b: [Term], retakes: [Retake], rule: RepeatRule) {
+  require is_reordering(a, b), every term in a { lists_each_once(term.courses) }
+
+  claim replaced_by(retakes, record_of(a), rule) == replaced_by(retakes, record_of(b), rule)
+
+  records_are_alike(a, b)
+  prove every course: CourseKey {
+    gpa_units(attempts_in(record_of(a), course), rule)
+      == gpa_units(attempts_in(record_of(b), course), rule)
+  } by {
+    only_credits_count(attempts_in(record_of(a), course), rule)
+    only_credits_count(attempts_in(record_of(b), course), rule)
+  }
 }
 
 proof fn records_are_alike(a: [Term], b: [Term]) {

@@ -1,7 +1,8 @@
 // The rules in NOTES.md, proved of what `assess` returns for a student's record. None of this runs.
-import ./entries { attempts_in, courses_in, are_new, are_totals_of, new_courses_add_up }
+import ./entries { attempts_in, courses_in, are_new, are_totals_of }
 import ./failures { failures_gain_nothing, has_no_points, late_failures_gain_nothing }
 import ./history { TermReview, no_two_warning_terms, plan_keeps_aid, suspension_outlasts_terms_off }
+import ./later_terms { are_as_planned, planned_terms_add_up }
 import ./lost_credits {
   attempted_in, late_grades_win_nothing, lost_credits_stay_lost, new_passes_are_earned,
 }
@@ -10,8 +11,11 @@ import ./policy { Policy }
 import ./posting { can_post, given_in, record_is_as_given, record_of, with_late_grades }
 import ./progress { Assessment }
 import ./records { CourseResult, Student, Term }
+import ./recovery { only_one_is_shortest }
 import ./repeats { earned_units }
-import ./row_order { is_reordering, reordering_keeps_review, reviews_agree }
+import ./row_order {
+  is_reordering, reordering_keeps_replaced, reordering_keeps_review, reviews_agree,
+}
 import ./standing { Plan }
 import ./totals { Totals }
 
@@ -169,8 +173,8 @@ pub proof fn credits_to_go_finish(
   new_passes_are_earned(regraded, given_in(next))
 }
 
-// Rule 7. If the next term is the stated load of new courses with letter grades, then the results
-// asked for end it in good standing, and a hundredth less of either doesn't.
+// Rule 7. If the next term is the stated load, of the retakes and new courses with letter grades,
+// then the results asked for end it in good standing, and a hundredth less of either doesn't.
 pub proof fn needed_results_give_good_standing(
   policy: Policy,
   student: Student,
@@ -179,27 +183,25 @@ pub proof fn needed_results_give_good_standing(
   later: Student,
   reassessed: Assessment,
 ) {
-  spec record = record_of(student.terms)
   spec results = reassessed.terms[student.terms.size].term
 
   require later.terms == student.terms + [next]
   require assessed.is_of(policy, student), reassessed.is_of(policy, later)
-  require next.resolved.is_empty(), next.transfers.is_empty(), are_new(given_in(next), record)
-  require every taken in next.courses { taken.grade.value is not none }
-  require next.given_units() == assessed.next_term.load.units
+  require are_as_planned([next], student, assessed.next_term.load.units)
 
   claim if assessed.next_term.are_met_by(results) { reassessed.standing is :good }
   claim if reassessed.standing is :good { assessed.next_term.are_nearly_met_by(results) }
 
   overall_is_of_record(policy, student, assessed)
-  prove record_of(later.terms) == record + given_in(next)
+  overall_is_of_record(policy, later, reassessed)
   letter_grades_are_all_graded(next, results)
-  new_courses_add_up(
-    record,
-    given_in(next),
+  planned_terms_add_up(
+    student,
+    [next],
+    assessed.next_term.load.units,
     policy.repeats,
     assessed.overall(),
-    results,
+    assessed.baseline,
     reassessed.overall(),
   )
   needs_are_exact(
@@ -277,6 +279,7 @@ pub proof fn order_of_rows_changes_nothing(
   reassessed: Assessment,
 ) {
   require is_reordering(student.terms, other.terms), student.next_load == other.next_load
+  require student.next_retakes == other.next_retakes
   require can_post(student.terms), assessed.is_of(policy, student), reassessed.is_of(policy, other)
 
   claim every at in 0..student.terms.size {
@@ -287,6 +290,8 @@ pub proof fn order_of_rows_changes_nothing(
   claim assessed.credits_to_earn == reassessed.credits_to_earn
     and assessed.credits_to_go == reassessed.credits_to_go
     and assessed.spare_credits == reassessed.spare_credits
+  claim assessed.recovery == reassessed.recovery
+  claim assessed.plan_forecast == reassessed.plan_forecast
 
   prove every at in 0..student.terms.size {
     reviews_agree(assessed.terms[at], reassessed.terms[at])
@@ -294,6 +299,14 @@ pub proof fn order_of_rows_changes_nothing(
     reordering_keeps_review(
       policy, student.terms, other.terms, assessed.terms, reassessed.terms, at,
     )
+  }
+
+  reordering_keeps_replaced(student.terms, other.terms, student.next_retakes, policy.repeats)
+  prove assessed.baseline == reassessed.baseline
+  if policy.recovery is some(limits)
+      and assessed.recovery is some(a)
+      and reassessed.recovery is some(b) {
+    only_one_is_shortest(policy, limits, assessed.baseline, student.next_load, a, b)
   }
 }
 
