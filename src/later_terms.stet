@@ -46,7 +46,18 @@ pub spec fn passed_units(attempts: [Attempt]) -> Int {
   attempts.filter(attempt => attempt.grade.is_passing).sum(attempt => attempt.credits.units)
 }
 
-// Such terms add to the baseline as if all of their courses were new.
+// Whether `end` is the baseline plus these terms, each of which has `load` graded hundredths.
+pub spec fn is_sum_after(end: Totals, baseline: Totals, future: [Term], load: Int) -> Bool {
+  end.attempted.units == baseline.attempted.units + future.size * load
+    and end.graded.units == baseline.graded.units + future.size * load
+    and end.pending == baseline.pending
+    and end.earned.units
+      == baseline.earned.units + future.sum(term => passed_units(term.own_attempts()))
+    and end.points.units
+      == baseline.points.units + future.sum(term => point_units(term.own_attempts()))
+}
+
+// Planned terms add to the baseline as if all of their courses were new.
 pub proof fn planned_terms_add_up(
   student: Student,
   future: [Term],
@@ -63,13 +74,7 @@ pub proof fn planned_terms_add_up(
   require baseline.is_without_failures(overall, replaced_by(student.next_retakes, record, rule))
   require are_totals_of(end, record_of(student.terms + future), rule)
 
-  claim end.attempted.units == baseline.attempted.units + future.size * load
-  claim end.graded.units == baseline.graded.units + future.size * load
-  claim end.pending == baseline.pending
-  claim end.earned.units
-    == baseline.earned.units + future.sum(term => passed_units(term.own_attempts()))
-  claim end.points.units
-    == baseline.points.units + future.sum(term => point_units(term.own_attempts()))
+  claim is_sum_after(end, baseline, future, load)
 
   graded_loads_are_appended(student.terms, future, load)
   only_retakes_replace(entries_in(future), student.next_retakes, record, rule)

@@ -1,23 +1,24 @@
 // The rules in NOTES.md, proved of what `assess` returns for a student's record. None of this runs.
 import ./entries { attempts_in, courses_in, are_new, are_totals_of }
 import ./failures { failures_gain_nothing, has_no_points, late_failures_gain_nothing }
+import ./forecast { Forecast, least_to_pass }
 import ./history { TermReview, no_two_warning_terms, plan_keeps_aid, suspension_outlasts_terms_off }
-import ./later_terms { are_as_planned, planned_terms_add_up }
+import ./later_terms { are_as_planned, is_sum_after, passed_units, planned_terms_add_up }
 import ./lost_credits {
   attempted_in, late_grades_win_nothing, lost_credits_stay_lost, new_passes_are_earned,
 }
-import ./needs { needs_are_exact }
-import ./policy { Policy }
+import ./needs { load_units, needs_are_exact }
+import ./policy { Policy, RecoveryLimits, Standard }
 import ./posting { can_post, given_in, record_is_as_given, record_of, with_late_grades }
 import ./progress { Assessment }
 import ./records { CourseResult, Student, Term }
-import ./recovery { only_one_is_shortest }
+import ./recovery { Proposal, can_fit, only_one_is_shortest }
 import ./repeats { earned_units }
 import ./row_order {
   is_reordering, reordering_keeps_replaced, reordering_keeps_review, reviews_agree,
 }
 import ./standing { Plan }
-import ./totals { Totals }
+import ./totals { Totals, point_units }
 
 // Rule 1. Every course and transfer given is attempted, and each course earns only its largest
 // pass.
@@ -192,18 +193,16 @@ pub proof fn needed_results_give_good_standing(
   claim if assessed.next_term.are_met_by(results) { reassessed.standing is :good }
   claim if reassessed.standing is :good { assessed.next_term.are_nearly_met_by(results) }
 
-  overall_is_of_record(policy, student, assessed)
-  overall_is_of_record(policy, later, reassessed)
-  letter_grades_are_all_graded(next, results)
-  planned_terms_add_up(
+  future_adds_up(
+    policy,
     student,
+    assessed,
     [next],
     assessed.next_term.load.units,
-    policy.repeats,
-    assessed.overall(),
-    assessed.baseline,
-    reassessed.overall(),
+    later,
+    reassessed,
   )
+  letter_grades_are_all_graded(next, results)
   needs_are_exact(
     policy,
     student.next_load,
@@ -212,7 +211,6 @@ pub proof fn needed_results_give_good_standing(
     results,
     reassessed.overall(),
   )
-  good_standing_is_earned(policy, later, reassessed, student.terms.size)
 }
 
 // Rule 8. A term whose only letter grades are Fs, on time or late, doesn't raise the GPA.
@@ -327,6 +325,183 @@ pub proof fn every_approval_is_accounted_for(
 
   claim assessed.terms[at].approval_changed_nothing
     == (appeal is some(:approved(_)) and not restored_aid and not gave_plan)
+}
+
+// Rule 11. A student who takes a proposal's load and retakes, with letter grades, and meets its
+// targets in every term, ends it in good standing. That holds whatever appeals the terms have.
+pub proof fn meeting_the_proposal_gives_good_standing(
+  policy: Policy,
+  student: Student,
+  assessed: Assessment,
+  proposal: Proposal,
+  future: [Term],
+  later: Student,
+  reassessed: Assessment,
+) {
+  require later.terms == student.terms + future
+  require assessed.is_of(policy, student), reassessed.is_of(policy, later)
+  require assessed.recovery == :proposed(proposal)
+  require proposal.plan.terms is some(terms) and terms == future.size
+  require are_as_planned(future, student, proposal.load.units)
+  require every review in reassessed.terms[student.terms.size..] {
+    proposal.plan.is_kept_in(review.term)
+  }
+
+  claim reassessed.standing is :good
+
+  spec load = proposal.load.units
+  spec plan = proposal.plan
+  future_adds_up(policy, student, assessed, future, load, later, reassessed)
+  prove every at in 0..future.size {
+    plan.min_gpa.units * load <= point_units(future[at].own_attempts()) <= 400 * load
+      and plan.min_credits.units <= passed_units(future[at].own_attempts()) <= load
+  } by {
+    letter_grades_are_all_graded(future[at], reassessed.terms[student.terms.size + at].term)
+  }
+
+  sum_bounds(
+    future,
+    term => point_units(term.own_attempts()),
+    plan.min_gpa.units * load,
+    400 * load,
+  )
+  sum_bounds(future, term => passed_units(term.own_attempts()), plan.min_credits.units, load)
+}
+
+// Rule 12. If some number of terms, on the load for that number and with no GPA above `max_gpa`,
+// end in good standing, then a plan was proposed, and it's no longer than that.
+pub proof fn no_shorter_recovery_fits(
+  policy: Policy,
+  student: Student,
+  assessed: Assessment,
+  limits: RecoveryLimits,
+  future: [Term],
+  later: Student,
+  reassessed: Assessment,
+) {
+  require later.terms == student.terms + future
+  require assessed.is_of(policy, student), reassessed.is_of(policy, later)
+  require policy.recovery == limits, 1 <= future.size <= limits.max_terms
+  require assessed.standing is not :good or not policy.is_satisfied_by(assessed.overall())
+
+  spec load = load_units(policy, assessed.overall(), student.next_load, future.size)
+
+  require are_as_planned(future, student, load)
+  require every term in future {
+    point_units(term.own_attempts()) <= limits.max_gpa.units * load
+  }
+
+  require reassessed.standing is :good
+
+  claim assessed.recovery is some(:proposed(proposal))
+    and proposal.plan.terms is some(terms)
+    and terms <= future.size
+
+  future_adds_up(policy, student, assessed, future, load, later, reassessed)
+  prove every at in 0..future.size {
+    0 <= point_units(future[at].own_attempts())
+      and 0 <= passed_units(future[at].own_attempts()) <= load
+  } by {
+    letter_grades_are_all_graded(future[at], reassessed.terms[student.terms.size + at].term)
+  }
+
+  sum_bounds(future, term => point_units(term.own_attempts()), 0, limits.max_gpa.units * load)
+  sum_bounds(future, term => passed_units(term.own_attempts()), 0, load)
+  prove can_fit(policy, limits.max_gpa, assessed.baseline, student.next_load, future.size)
+}
+
+// Rule 13. Whatever `recovery` and `next_retakes` are, the standings and reasons are the same.
+pub proof fn planning_changes_no_standing(
+  policy: Policy,
+  student: Student,
+  assessed: Assessment,
+  other_policy: Policy,
+  other: Student,
+  reassessed: Assessment,
+) {
+  require Policy { ..policy, recovery: none } == Policy { ..other_policy, recovery: none }
+  require student.terms == other.terms, can_post(student.terms)
+  require assessed.is_of(policy, student), reassessed.is_of(other_policy, other)
+
+  claim assessed.standing == reassessed.standing
+  claim every at in 0..student.terms.size {
+    reviews_agree(assessed.terms[at], reassessed.terms[at])
+  }
+
+  prove every at in 0..student.terms.size {
+    reviews_agree(assessed.terms[at], reassessed.terms[at])
+  } by {
+    reordering_keeps_review(
+      policy, student.terms, other.terms, assessed.terms, reassessed.terms, at,
+    )
+  }
+}
+
+// A student who just meets their approved plan, on the forecast's load, ends its last term short of
+// the standards that the forecast lists, and no others.
+pub proof fn forecast_comes_true(
+  policy: Policy,
+  student: Student,
+  assessed: Assessment,
+  plan: Plan,
+  forecast: Forecast,
+  future: [Term],
+  later: Student,
+  reassessed: Assessment,
+) {
+  require later.terms == student.terms + future
+  require assessed.is_of(policy, student), reassessed.is_of(policy, later)
+  require assessed.standing == :probation(plan), assessed.plan_forecast == forecast
+  require plan.terms is some(terms) and terms == future.size
+  require are_as_planned(future, student, forecast.load.units)
+
+  spec points = plan.min_gpa.units * forecast.load.units
+  spec passed = least_to_pass(plan, forecast.load)
+
+  require every term in future {
+    point_units(term.own_attempts()) == points and passed_units(term.own_attempts()) == passed
+  }
+
+  claim every standard: Standard {
+    forecast.shortfalls.has(standard)
+      == reassessed.terms[later.terms.size - 1].shortfalls.has(standard)
+  }
+
+  future_adds_up(policy, student, assessed, future, forecast.load.units, later, reassessed)
+  sum_bounds(future, term => point_units(term.own_attempts()), points, points)
+  sum_bounds(future, term => passed_units(term.own_attempts()), passed, passed)
+}
+
+proof fn future_adds_up(
+  policy: Policy,
+  student: Student,
+  assessed: Assessment,
+  future: [Term],
+  load: Int,
+  later: Student,
+  reassessed: Assessment,
+) {
+  require later.terms == student.terms + future, future.size > 0, load > 0
+  require assessed.is_of(policy, student), reassessed.is_of(policy, later)
+  require are_as_planned(future, student, load)
+
+  claim is_sum_after(reassessed.overall(), assessed.baseline, future, load)
+  claim (reassessed.standing is :good) == policy.is_satisfied_by(reassessed.overall())
+
+  spec last = later.terms.size - 1
+  overall_is_of_record(policy, student, assessed)
+  overall_is_of_record(policy, later, reassessed)
+  planned_terms_add_up(
+    student,
+    future,
+    load,
+    policy.repeats,
+    assessed.overall(),
+    assessed.baseline,
+    reassessed.overall(),
+  )
+  letter_grades_are_all_graded(later.terms[last], reassessed.terms[last].term)
+  good_standing_is_earned(policy, later, reassessed, last)
 }
 
 proof fn letter_grades_are_all_graded(term: Term, results: Totals) {
