@@ -152,7 +152,6 @@ proof fn lower_values_add_up(after: [Attempt], before: [Attempt], rule: RepeatRu
   spec kept = range_list(0, gpa_units(before, rule))
   spec extra = range_list(gpa_units(before, rule), gpa_units(after, rule))
   prove range_list(0, gpa_units(after, rule)) == kept + extra
-  prove every unit in extra { highest_value(before, unit) == 0 }
   sum_bounds(extra, unit => latest_value(after, unit), 0, 0)
   sum_le(kept, unit => latest_value(after, unit), unit => latest_value(before, unit))
   sum_le(kept, unit => highest_value(after, unit), unit => highest_value(before, unit))

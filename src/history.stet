@@ -96,6 +96,8 @@ pub fn replay(policy: Policy, terms: [Term]) -> History {
   for at, term in terms {
     invariant transcript.entries == record_of(terms[..at])
     invariant reviews.size == at and is_history(reviews)
+
+    // Each review is of the record as it stood then, whatever has been posted since.
     invariant every done in 0..at {
       reviews[done].is_about(terms[done])
         and reviews[done].applies(policy)

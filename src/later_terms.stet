@@ -133,12 +133,6 @@ proof fn only_retakes_replace(
   permutation_sum(taken, planned, row => replaced_units(attempts_in(record, row.0), row.1, rule))
   permutation_has_same_items(taken, planned)
   prove every row in planned { is_failed(attempts_in(record, row.0)) }
-  prove every entry in added { has_nothing(attempts_in(record, entry.course)) } by {
-    adding_changes_one_course(record, entry)
-    prove if courses_in(record).has(entry.course) {
-      taken.has((entry.course, entry.attempt.credits.units))
-    }
-  }
 }
 
 proof fn new_courses_replace_nothing(added: [Entry], record: [Entry], rule: RepeatRule) {
@@ -146,7 +140,6 @@ proof fn new_courses_replace_nothing(added: [Entry], record: [Entry], rule: Repe
 
   if added.last() is some(last) {
     new_courses_replace_nothing(added[..added.size - 1], record, rule)
-    adding_changes_one_course(record, last)
   }
 }
 
@@ -230,16 +223,12 @@ proof fn attempt_has_all_points(before: [Attempt], added: Attempt, rule: RepeatR
 
   claim gpa_points(before, rule) == 0 and gpa_points(after, rule) == point_units([added])
 
-  if rule is :every_attempt {
-    sum_bounds(before, attempt => attempt.credits.units * (attempt.grade.value?.units else 0), 0, 0)
-  } else {
+  if rule is not :every_attempt {
     spec value = added.grade.value?.units else 0
     spec regraded = range_list(0, added.credits.units)
     spec rest = range_list(added.credits.units, gpa_units(after, rule))
-    prove every unit: Int {
-      if unit >= 0 { highest_value(before, unit) == 0 }
-    }
 
+    // The new grade covers its own credits, and any others keep their Fs.
     prove range_list(0, gpa_units(after, rule)) == regraded + rest
     sum_bounds(range_list(0, gpa_units(before, rule)), unit => latest_value(before, unit), 0, 0)
     sum_bounds(range_list(0, gpa_units(before, rule)), unit => highest_value(before, unit), 0, 0)

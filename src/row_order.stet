@@ -223,7 +223,6 @@ proof fn credits_are_graded_first(attempts: [Attempt], grade: Grade) {
     prove regraded(attempts, grade) == head + [graded] + tail
     if graded.credits > 0 {
       prove every attempt in for_credit(head) { attempt.grade is not :incomplete }
-      prove for_credit(attempts)[for_credit(head).size] == attempts[at]
       prove open_attempt(for_credit(attempts)) is some(first) and first == for_credit(head).size
     } else {
       prove open_attempt(for_credit(attempts)) is none
@@ -241,8 +240,6 @@ proof fn alike_courses_are_reordered(a: [Entry], b: [Entry]) {
   prove is_permutation(courses_in(a), courses_in(b))
   prove each_for_credit(by_course(a))
     == courses_in(a).map(course => for_credit(attempts_in(a, course)))
-  prove each_for_credit(by_course(b))
-    == courses_in(b).map(course => for_credit(attempts_in(a, course)))
 }
 
 proof fn courses_are_listed_once(entries: [Entry]) {

@@ -167,7 +167,6 @@ pub proof fn credits_to_go_finish(
   claim end.earned >= policy.program_credits and end.attempted <= policy.credit_limit
 
   overall_is_of_record(policy, student, assessed)
-  overall_is_of_record(policy, later, reassessed)
   spec regraded = with_late_grades(record, next.resolved)
   prove attempted_in(given_in(next)) == next.given_units()
   late_grades_win_nothing(record, next.resolved)
@@ -257,7 +256,6 @@ pub proof fn failed_course_never_raises_gpa(
 
   overall_is_of_record(policy, other, reassessed)
   spec added = given_in(other.terms[last])[given_in(term).size..]
-  prove given_in(other.terms[last]) == given_in(term) + added
   prove record_of(other.terms) == record_of(student.terms) + added
   failures_gain_nothing(record_of(student.terms), added, policy.repeats)
 }
@@ -490,7 +488,6 @@ proof fn future_adds_up(
 
   spec last = later.terms.size - 1
   overall_is_of_record(policy, student, assessed)
-  overall_is_of_record(policy, later, reassessed)
   planned_terms_add_up(
     student,
     future,
@@ -500,7 +497,6 @@ proof fn future_adds_up(
     assessed.baseline,
     reassessed.overall(),
   )
-  letter_grades_are_all_graded(later.terms[last], reassessed.terms[last].term)
   good_standing_is_earned(policy, later, reassessed, last)
 }
 
