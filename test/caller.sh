@@ -12,14 +12,23 @@ cd caller
 stet add "$library" college/aid_standing
 
 cat > src/main.stet <<'END'
-import college/aid_standing { CourseResult, Policy, Student, Term }
+import college/aid_standing { CourseResult, Policy, RecoveryLimits, Retake, Student, Term }
 
 fn main() {
   policy = Policy { min_gpa: 2, min_completion: 67, program_credits: 120, credit_limit: 180 }
   fall = Term { name: "Fall", courses: [CourseResult { course: "ART 1", credits: 3, grade: :d }] }
   assessment = aid_standing.assess(policy, Student { id: "ann", terms: [fall] })
   Console.print("{assessment.standing} {assessment.standing.has_aid()} {assessment.credits_to_go}")
+
+  planning = Policy { ..policy, recovery: RecoveryLimits { max_gpa: 3, max_terms: 4 } }
+  failed = Term { name: "Fall", courses: [CourseResult { course: "ART 1", credits: 3, grade: :f }] }
+  retake = Retake { course: "ART 1", credits: 3 }
+  student = Student { id: "bo", terms: [failed], next_load: 6, next_retakes: [retake] }
+  if aid_standing.assess(planning, student).recovery is some(:proposed(proposal)) {
+    Console.print("{proposal.load} {proposal.plan.min_gpa} {proposal.plan.min_credits}")
+  }
 }
 END
 
-test "$(stet run)" = "warning true 117.00"
+test "$(stet run)" = "warning true 117.00
+6.00 2.00 5.03"

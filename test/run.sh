@@ -30,6 +30,12 @@ test "$(grep -c '^s[0-9]*[02468]: good standing, eligible' out)" = 10000
 test "$(grep -c '^s[0-9]*[13579]: suspension, not eligible' out)" = 10000
 test "$(grep -c 'finishing within the limit of 180 is impossible' out)" = 10000
 
+# With room under the limit, those who failed everything need the longest plan that's allowed.
+sed '1s/: 180}/: 400, "recovery": {"max_gpa": 3, "max_terms": 20}}/; 1s/: 67,/: 60,/' college.json |
+  "$PROGRAM" > out
+test "$(grep -c 'recovery plan' out)" = 10000
+test "$(grep -c '^  Shortest recovery plan: 20 terms of 12 credits' out)" = 10000
+
 # A file that was cut short gives no report at all.
 code=0
 head -n 100 college.json | "$PROGRAM" > out 2> err || code=$?
