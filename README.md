@@ -1,6 +1,6 @@
 # Student Aid Progress Standing
 
-A library, with a small command, that replays a student's terms into a financial aid standing: good, warning, suspension or probation. It gives the reasons and the results needed next term, and spots when finishing within the credit limit has become impossible.
+A library, with a small command, that replays a student's terms into a financial aid standing: good, warning, suspension or probation. It gives the reasons and the results needed next term, spots when finishing within the credit limit has become impossible, and proposes a plan to recover over several terms.
 
     stet build src/aid-standing/main.stet -o tmp/aid-standing
     tmp/aid-standing examples/office.json
@@ -13,7 +13,8 @@ One JSON file has a program's `policy` and its `students`. Fields marked ? are o
 
 | Object | Fields |
 |-|-|
-| policy | `min_gpa`, `min_completion` (a percentage), `program_credits`, `credit_limit` (on attempted credits), `repeats`? (`latest`, the default, `highest` or `every_attempt`), `usual_load`? (12) |
+| policy | `min_gpa`, `min_completion` (a percentage), `program_credits`, `credit_limit` (on attempted credits), `repeats`? (`latest`, the default, `highest` or `every_attempt`), `usual_load`? (12), `recovery`? |
+| recovery | `max_gpa` (the highest term GPA to propose, from `min_gpa` to 4), `max_terms` (1 to 20) |
 | student | `id`, `terms` (oldest first), `next_load`? (the credits planned for next term), `next_retakes`? |
 | retake | `course`, `credits` (above zero): a part of `next_load` |
 | term | `name`, `courses`?, `transfers`?, `resolved`?, `appeal`? |
@@ -49,6 +50,14 @@ There are three standards: the GPA, the completion rate, and being able to finis
 
 If an approved appeal neither lifts a suspension nor gives a plan to a student on probation, that term's reasons end by saying that it changed nothing. The library gives this as the review's `approval_changed_nothing`.
 
+## Looking ahead
+
+All of these count `next_retakes` as `repeats` says, and take every other future credit as a new course. They assume letter grades, and no late grades or transfers. The load is `next_load`. Without one it's `usual_load`, or each term's share of the room under the limit, if that's less but above zero.
+
+- **Next term's needs** are the least results that meet the standards in one term.
+- **The shortest recovery plan** is proposed if the policy has `recovery`, to each student who isn't in good standing or whose record misses a standard. It has the fewest terms that `max_gpa` and `max_terms` allow, or else the report says that none fits. Its targets are the least that end it meeting the standards, but never less than the policy's own minimums.
+- **An approved plan** with a number of terms is checked while the student is on probation, on a load of at least its `min_credits`. If just meeting it would end its last term short of a standard, the report says which.
+
 [NOTES.md](NOTES.md) has the finer rules and the open questions.
 
 ## The library
@@ -56,6 +65,8 @@ If an approved appeal neither lifts a suspension nor gives a plan to a student o
 A Stet program adds this folder with `stet add DIR college/aid_standing`, and then writes `import college/aid_standing`, as [test/caller.sh](test/caller.sh) does. [aid_standing.stet](aid_standing.stet) lists what it can use. The library does no input or output.
 
 `assess(policy, student)` takes a `Policy` (src/policy.stet) and a `Student` (src/records.stet). It returns the standing, a review of each term and next term's needs, as data, or fails with `NothingToResolve` or `ListedTwice`, which name the term and the course, or with `InvalidRetakes`. `parse` reads the JSON, and `render` writes the text.
+
+The assessment's `recovery` is `:proposed`, with a `plan` that's ready to approve and its `load`, or `:no_plan_fits`. Its `plan_forecast` has the load, the final figures and the `shortfalls` from just meeting an approved plan. Each is none where it doesn't apply.
 
 ## What's proved
 
@@ -67,20 +78,25 @@ These are proved of what `assess` returns, for any policy and student. The numbe
 4. A student on probation who meets the approved plan keeps aid, on the same targets, in every term that it covers, until they're in good standing or another plan is approved.
 5. After a term of study, a student is in good standing exactly when their record so far meets every standard.
 6. Once the credits to spare are negative, no later terms of any kind end with the program's credits earned within the limit. Until then, passing the open incompletes and the credits to go, in new courses, does.
-7. If the next term is the stated load of new courses with letter grades, the results asked for end it in good standing, and a hundredth less of either doesn't. "Out of reach" means that no result does. This doesn't cover a term with a repeat, a transfer, a late grade, or a W, I, P or NP.
+7. If the next term is the stated load, of the planned retakes and new courses with letter grades, the results asked for end it in good standing, and a hundredth less of either doesn't. "Out of reach" means that no result does. This doesn't cover a term with any other repeat, a transfer, a late grade, or a W, I, P or NP.
 8. A term whose only letter grades are Fs, on time or late, never raises the GPA. Whatever else a student's latest term has, failing one more course never ends it with a higher GPA.
 9. Two accepted records that differ only in the order of their terms' courses get the same standings, reasons and figures. That both are accepted or neither is only tested.
 10. A review says that an approved appeal changed nothing exactly when it neither lifted a suspension nor gave a plan to a student on probation. Printing that is only tested.
+11. A student who takes a proposed plan's load and retakes, and meets its targets in every term, ends it in good standing. As in rule 7, every grade is a letter, the other courses are new, and there are no late grades or transfers.
+12. If a student who's due a proposal can reach good standing in up to `max_terms` such terms, on the load for that many and with no term's GPA above `max_gpa`, then a plan is proposed, and it's no longer. Printing "No recovery plan fits" is only tested.
+13. Two accepted records that differ only in `next_retakes`, under policies that differ only in `recovery`, get the same standings and reasons.
 
 And along the way:
 
 - Each review has its own term's name, appeal and course totals, the totals of the record up to then, and just the standards that those miss. The standing, the credits to earn, to go and to spare, and the needs come from the last review.
 - The totals are as "How it counts" says, including how many credits each of a repeat's grades has in the GPA. No course weighs less in it than its largest attempt with a letter grade. A late grade goes to the course's oldest open incomplete with credits, or else its oldest without.
-- `assess` refuses a student exactly when a late grade has no open incomplete, or a term lists a course twice with credits.
+- `assess` refuses a student exactly when a late grade has no open incomplete, a term lists a course twice with credits, or the retakes break a limit in "The input".
 - The reason given for a standing is true of that term, and a plan's targets are listed as missed just when they were.
 - An appeal that's denied or not needed changes nothing, and only another approved plan replaces a plan.
 - A student in good standing who can still finish keeps aid for the next term. A term off changes no standing, unless the limit can't be kept.
 - Next term's load is the planned one, or else the usual one, cut to the room under the limit if there's some.
+- A proposal's load and targets are as "Looking ahead" says, and its completion is its credits over its load, rounded down.
+- If an approved plan's remaining terms, as in rule 11, each have exactly its GPA and the fewest credits that meet it, the last ends short of just the standards that `plan_forecast` lists.
 - A rounded GPA or rate is below a threshold exactly when the real one is.
 
 ## Where the proofs stop
@@ -93,4 +109,4 @@ They start at a `Policy` and a `Student`, and end at an `Assessment`. These are 
 
 The proofs hold for calls that return. Overflow is checked at run time, and would take hundreds of millions of courses for one student. The ranges of the input's numbers, and that ids and term names are distinct, are checked at run time too.
 
-Besides examples, every review of 3,000 random students, with every grade and every reason, is compared with an independent model. Other tests replay next terms on either side of the results asked for, take each F out of random records, shuffle their rows, and check what their reports say about finishing and about each appeal. The built command is run on 20,000 students, and a new program adds the library and calls it.
+Besides examples, every review of 3,000 random students, with every grade and every reason, is compared with an independent model. So are random students' retakes, proposals and forecasts. Other tests replay next terms on either side of the results asked for, take each F out of random records, shuffle their rows, and check what their reports say about finishing and about each appeal. The built command is run on 20,000 students, and a new program adds the library and calls it.
