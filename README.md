@@ -88,7 +88,7 @@ These are proved of what `assess` returns, for any policy and student. The numbe
 
 And along the way:
 
-- Each review has its own term's name, appeal and course totals, the totals of the record up to then, and just the standards that those miss. The standing, the credits to earn, to go and to spare, and the needs come from the last review.
+- Each review has its own term's name, appeal and course totals, the totals of the record up to then, and just the standards that those miss. The standing and the credits to earn, to go and to spare come from the last review, and the needs from that and the retakes.
 - The totals are as "How it counts" says, including how many credits each of a repeat's grades has in the GPA. No course weighs less in it than its largest attempt with a letter grade. A late grade goes to the course's oldest open incomplete with credits, or else its oldest without.
 - `assess` refuses a student exactly when a late grade has no open incomplete, a term lists a course twice with credits, or the retakes break a limit in "The input".
 - The reason given for a standing is true of that term, and a plan's targets are listed as missed just when they were.

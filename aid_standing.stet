@@ -19,7 +19,7 @@ import ./src/standing
 import ./src/totals
 import ./src/units
 
-// Returns the standing, a review of each term and next term's needs.
+// Returns the standing, a review of each term, next term's needs, and any proposal or forecast.
 pub fn assess(policy: Policy, student: Student) -> Assessment
     fails NothingToResolve | ListedTwice | InvalidRetakes {
   // A record is refused only for a late grade that has no incomplete to go to, for a course that's
