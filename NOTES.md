@@ -1,7 +1,7 @@
 # Notes
 
 ## Open questions
-- **Should the check of an approved plan stop where the plan would?** It looks only at the plan's last term. A student on a long plan may be back in good standing before then, which ends the plan, or may have finished the program. The report still says that the plan ends short if all of its terms would pass the credit limit.
+- **Should late grades in a term off clear a suspension too?** The ticket on late grades makes no exception for a suspended student, but SPEC.md and rule 3 say that sitting out never clears a suspension, and the ticket doesn't withdraw that. So they stay suspended, with figures that meet every standard, until an appeal is approved or they end a term of study meeting the standards.
 
 ## Rules that must always hold
 1. A repeated course adds attempted credits every time, but earned credits only once.
@@ -17,12 +17,16 @@
 11. A student who takes a proposed plan's load and retakes, and meets its targets in every term, ends it in good standing.
 12. No shorter plan would fit, and "No recovery plan fits" appears only when none does.
 13. `recovery` and `next_retakes` never change a standing.
+14. A term off restores good standing only if it posts a late grade and the record then meets every standard.
+15. A late grade never changes the standing of a term before the one that posts it.
+16. The report never says that a plan ends short if just meeting it would restore good standing.
 
 ## Other rules
 - A term with no credits of its own courses is a term off. A term of withdrawals is a term of study, so it restores a student who then meets every standard.
 - Sitting out uses up neither a warning nor probation. The report shows terms off after a warning as ending in warning too.
-- Late grades and transfers don't clear a suspension in a term off, even if they bring the student up to the standards.
-- A term off leaves the standing alone, except that a student in good standing or on warning is suspended if a late grade or a transfer means that the limit can't be kept.
+- Late grades and transfers don't clear a suspension in a term off, even if they bring the student up to the standards. But an appeal that's approved for that term starts probation first, and late grades can then restore good standing.
+- A term off restores a student on warning or probation if it posts a late grade and the record then meets every standard. Any late grade will do, even an F, a W or one for a row with no credits.
+- Any other term off leaves the standing alone, except that a student in good standing or on warning is suspended if a late grade or a transfer means that the limit can't be kept.
 - A late grade counts from the term that posts it, and earlier standings aren't rewritten. It goes to the course's oldest open incomplete that has credits, and to the oldest without only when no open one has any. Incompletes never lapse by themselves.
 - An approved appeal with a plan replaces the plan of a student on probation, and counts as taking effect even if the plan is the same. Otherwise, an appeal matters only to a student who begins its term suspended, and it isn't held for a later term.
 - A plan that's being met outranks the credit limit, though the report still says when the limit can't be kept.
@@ -42,6 +46,7 @@
 - With no `next_load`, the needs are for `usual_load`, or for the room left under the limit if there's some and it's less.
 - A proposal always gives its credits to pass, even if they're 0. It doesn't say whether its terms have aid, which still takes an approved appeal after a suspension.
 - The check of an approved plan takes its targets as they are, even if no mix of grades would give exactly those. `max_terms` doesn't apply to it.
+- That check stops at the first term that would end in good standing, or else at the plan's last, even if the program's credits would be earned sooner. Its load is chosen for all of the plan's remaining terms, wherever it stops.
 - Whether a student can finish within the limit goes by credits alone, and not by whether their GPA can recover.
 - Earning all of the program's credits doesn't end aid by itself. A student who has them all and is past the limit is told that it was exceeded, and not that finishing is impossible.
 - Numbers have at most two decimal places, and a number of credits is from 0 to 10,000. Two students with one id, or two of a student's terms with one name, are refused. Those are compared exactly as they're spelled.
