@@ -15,6 +15,7 @@ import ./transcript { CourseKey, Transcript, course_key }
 pub data TermReview {
   name: Text,
   appeal: Appeal?,
+  has_late_grades: Bool,
   during: Standing,  // This decides the term's aid.
   term: Totals,      // The term's own courses, where a passed repeat counts as passed.
   overall: Totals,
@@ -54,8 +55,9 @@ pub spec fn TermReview.follows(self, before: Standing) -> Bool {
   @during == (if @appeal is some(appeal) { after_appeal(before, appeal) } else { before })
     and @approval_changed_nothing
       == (@appeal is some(appeal) and appeal is :approved(_) and not takes_effect(before, appeal))
-    and after_term(@during, @term, @shortfalls) returns _
-    and after_term(@during, @term, @shortfalls) == Decision { standing: @after, reason: @reason }
+    and after_term(@during, @term, @shortfalls, @has_late_grades) returns _
+    and after_term(@during, @term, @shortfalls, @has_late_grades)
+      == Decision { standing: @after, reason: @reason }
 }
 
 // Whether each term starts where the one before it ended.
@@ -65,10 +67,13 @@ pub spec fn is_history(reviews: [TermReview]) -> Bool {
   }
 }
 
-// Whether the review has this term's name, appeal and courses. Only a course is study, and
-// transfers and late grades aren't.
+// Whether the review has this term's name, appeal and courses, and says if it has late grades. Only
+// a course is study, and transfers and late grades aren't.
 pub spec fn TermReview.is_about(self, term: Term) -> Bool {
-  @name == term.name and @appeal == term.appeal and @term.is_sum_of(term.own_attempts())
+  @name == term.name
+    and @appeal == term.appeal
+    and @has_late_grades == (term.resolved.size > 0)
+    and @term.is_sum_of(term.own_attempts())
 }
 
 // Whether the review lists just the standards that its overall totals miss.
@@ -170,10 +175,12 @@ fn review(policy: Policy, before: Standing, term: Term, overall: Totals) -> Term
   during = if term.appeal is some(appeal) { after_appeal(before, appeal) } else { before }
   own = add_up(term.courses.map(taken => taken.attempt()))
   shortfalls = policy.shortfalls(overall)
-  decision = after_term(during, own, shortfalls)
+  has_late_grades = not term.resolved.is_empty()
+  decision = after_term(during, own, shortfalls, has_late_grades)
   TermReview {
     name: term.name,
     appeal: term.appeal,
+    has_late_grades,
     during,
     term: own,
     overall,

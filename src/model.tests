@@ -152,12 +152,21 @@ fn missed_standards(policy: Policy, sums: Tally) -> List<Standard> {
   missed
 }
 
-fn decide(during: Standing, own: Tally, missed: [Standard]) -> (Standing, Reason) {
+fn decide(
+  during: Standing,
+  own: Tally,
+  missed: [Standard],
+  late_grades: Int,
+) -> (Standing, Reason) {
   if missed.has(:credit_limit) and during is :good | :warning {
     return (:suspended, :cannot_finish)
   }
 
-  if own.attempted == 0 { return (during, :sat_out) }
+  if own.attempted == 0 {
+    carries_over = late_grades == 0 or missed.size > 0 or during is :good | :suspended
+    return if carries_over { (during, :sat_out) } else { (:good, :meets_after_late_grades) }
+  }
+
   if missed.is_empty() { return (:good, :meets_standards) }
   if during is :good { return (:warning, :fell_short) }
   if during is :warning { return (:suspended, :short_after_warning) }
@@ -199,11 +208,12 @@ fn Model.review(edit self, policy: Policy, term: Term) -> TermReview {
   during = @standing
   own = own_tally(term)
   shortfalls = missed_standards(policy, @sums(policy))
-  (after, reason) = decide(during, own, shortfalls)
+  (after, reason) = decide(during, own, shortfalls, term.resolved.size)
   @standing = after
   TermReview {
     name: term.name,
     appeal: term.appeal,
+    has_late_grades: term.resolved.size > 0,
     during,
     term: own.totals(),
     overall: @sums(policy).totals(),

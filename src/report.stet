@@ -207,16 +207,17 @@ table appeal_name(appeal: Appeal?) -> Str {
 }
 
 table reason_text(reason: Reason) -> Str {
-  :meets_standards       => "met the standards"
-  :fell_short            => "fell short of the standards"
-  :cannot_finish         => "can't stay within the credit limit"
-  :short_after_warning   => "still short after a term on warning"
-  :short_after_probation => "still short after a term on probation with no plan"
-  :still_short           => "still short while suspended"
-  :meets_plan            => "met the plan, though still short of the standards"
-  :missed_plan           => "missed the plan"
-  :plan_ended            => "met the plan, but it ended short of the standards"
-  :sat_out               => "sat out, so the standing carries over"
+  :meets_standards         => "met the standards"
+  :fell_short              => "fell short of the standards"
+  :cannot_finish           => "can't stay within the credit limit"
+  :short_after_warning     => "still short after a term on warning"
+  :short_after_probation   => "still short after a term on probation with no plan"
+  :still_short             => "still short while suspended"
+  :meets_plan              => "met the plan, though still short of the standards"
+  :missed_plan             => "missed the plan"
+  :plan_ended              => "met the plan, but it ended short of the standards"
+  :sat_out                 => "sat out, so the standing carries over"
+  :meets_after_late_grades => "met the standards after late grades"
 }
 
 fn credits(amount: Credits) -> Text { amount.text().without_trailing_zeros() }

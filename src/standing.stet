@@ -49,6 +49,7 @@ pub type Reason =
   | missed_plan
   | plan_ended
   | sat_out
+  | meets_after_late_grades
 
 // Whether it's true to tell a student this about their term.
 pub spec fn Reason.is_true_of(
@@ -56,6 +57,7 @@ pub spec fn Reason.is_true_of(
   before: Standing,
   term: Totals,
   shortfalls: [Standard],
+  has_late_grades: Bool,
 ) -> Bool {
   studied = term.attempted > 0
   is_short = studied and not shortfalls.is_empty()
@@ -72,6 +74,7 @@ pub spec fn Reason.is_true_of(
     :plan_ended =>
       is_short and before is :probation(some(plan)) and plan.is_kept_in(term) and plan.terms == 1
     :sat_out => not studied
+    :meets_after_late_grades => not studied and has_late_grades and shortfalls.is_empty()
   }
 }
 
@@ -138,8 +141,15 @@ pub fn after_appeal(before: Standing, appeal: Appeal) -> Standing {
 }
 
 // Decides the standing from the term's own totals, and the standards that the whole record misses.
-pub fn after_term(before: Standing, term: Totals, shortfalls: [Standard]) -> Decision {
+pub fn after_term(
+  before: Standing,
+  term: Totals,
+  shortfalls: [Standard],
+  has_late_grades: Bool = false,
+) -> Decision {
   spec studied = term.attempted > 0
+  spec is_restored =
+    not studied and has_late_grades and shortfalls.is_empty() and before is :warning | :probation(_)
 
   claim if studied { (result.standing is :good) == shortfalls.is_empty() }
   claim if studied and result.standing is :warning { before is :good }
@@ -163,21 +173,36 @@ pub fn after_term(before: Standing, term: Totals, shortfalls: [Standard]) -> Dec
     next is some(rest) and rest.is_rest_of(plan, 1)
   }
 
-  // A term off changes no standing, but for the limit, and uses up none of a probation.
-  claim if not studied and not shortfalls.has(:credit_limit) { result.standing == before }
-  claim if not studied and before is :probation(_) { result.standing == before }
+  // Late grades in a term off can end a warning or a probation, and that has a reason of its own.
+  claim if is_restored { result.standing is :good }
+  claim (result.reason is :meets_after_late_grades) == is_restored
+
+  // Any other term off changes no standing, but for the limit, and uses up none of a probation.
+  claim if not studied and not is_restored and not shortfalls.has(:credit_limit) {
+    result.standing == before
+  }
+
+  claim if not studied and not is_restored and before is :probation(_) { result.standing == before }
 
   // Only an appeal starts probation, or keeps aid for a student who can't finish within the limit.
   claim if result.standing is :probation(_) { before is :probation(_) }
   claim if shortfalls.has(:credit_limit) { result.standing is :suspended | :probation(_) }
 
   // The reason given is true, and sitting out is never the reason for a change.
-  claim result.reason.is_true_of(before, term, shortfalls)
+  claim result.reason.is_true_of(before, term, shortfalls, has_late_grades)
   claim if result.reason is :sat_out { result.standing == before }
 
   // The limit applies even in a term off, when a late grade can put finishing out of reach.
   if before is :good | :warning and shortfalls.has(:credit_limit) { return suspend(:cannot_finish) }
-  if term.attempted == 0 { return Decision { standing: before, reason: :sat_out } }
+  if term.attempted == 0 {
+    // Sitting out never clears a suspension, even with late grades.
+    if has_late_grades and shortfalls.is_empty() and before is :warning | :probation(_) {
+      return Decision { standing: :good, reason: :meets_after_late_grades }
+    }
+
+    return Decision { standing: before, reason: :sat_out }
+  }
+
   if shortfalls.is_empty() {
     return Decision { standing: :good, reason: :meets_standards }
   }

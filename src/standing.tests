@@ -22,10 +22,25 @@ test "the credit limit suspends with no warning term" {
   expect after_term(before, each(on_target, term_off), [:credit_limit]) == suspend(:cannot_finish)
 }
 
-test "a term off leaves the standing alone, whatever the GPA has become" {
+test "a term off with no late grades leaves the standing alone, whatever the GPA has become" {
   standing = each(standings)
   expect after_term(standing, term_off, []) == Decision { standing, reason: :sat_out }
   expect after_term(standing, term_off, [:gpa]) == Decision { standing, reason: :sat_out }
+}
+
+test "late grades in a term off end a warning or a probation, if every standard is met" {
+  before: Standing = each(:warning, :probation(none), :probation(plan))
+  expect after_term(before, term_off, [], has_late_grades: true)
+    == Decision { standing: :good, reason: :meets_after_late_grades }
+}
+
+test "having late grades decides nothing while a standard is missed, or in a term of study" {
+  before = each(standings)
+  missed = each(Standard.all)
+  term = each(term_off, on_target)
+  expect after_term(before, term, [missed], has_late_grades: true)
+    == after_term(before, term, [missed])
+  expect after_term(before, on_target, [], has_late_grades: true).reason == :meets_standards
 }
 
 test "meeting the plan keeps probation, whichever standard is missed" {
