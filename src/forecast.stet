@@ -1,13 +1,15 @@
-// Works out where a student who just meets their approved plan would be after its last term.
+// Works out where a student who just meets their approved plan would be when it ends. That's
+// after the first term that restores good standing, or else after its last.
 import ./needs { load_units, term_load }
 import ./policy { Policy, Standard }
 import ./standing { Plan, TermCount }
 import ./totals { Totals }
-import ./units { Credits, Gpa, Load, Percent, least_share }
+import ./units { Credits, Gpa, Load, Percent, grade_points, least_share }
 
 // The GPA and the completion are rounded down, as a term's are.
 pub data Forecast {
   load: Load,
+  terms: TermCount,  // How many of the plan's remaining terms the figures include.
   gpa: Gpa,
   completion: Percent,
   attempted_hundredths: i128,  // A plan may have any number of terms, so Credits may be too small.
@@ -20,6 +22,15 @@ pub spec fn least_to_pass(plan: Plan, load: Load) -> Int {
   max((load.units * plan.min_completion.units).ceil_div(100 * 100), plan.min_credits.units)
 }
 
+// Whether the record meets every standard after just meeting the plan for this many terms.
+pub spec fn restores(policy: Policy, plan: Plan, terms: Int, baseline: Totals, load: Load) -> Bool {
+  taken = terms * load.units
+  passed = terms * least_to_pass(plan, load)
+  every standard: Standard {
+    policy.is_reached_after(standard, baseline, taken, plan.min_gpa.units, passed)
+  }
+}
+
 pub spec fn Forecast.is_of(
   self,
   policy: Policy,
@@ -28,11 +39,17 @@ pub spec fn Forecast.is_of(
   baseline: Totals,
   planned: Load?,
 ) -> Bool {
-  taken = terms * @load.units
-  passed = terms * least_to_pass(plan, @load)
-  earned = baseline.earned.units + passed
   @load.units == max(load_units(policy, baseline, planned, terms), plan.min_credits.units)
-    and @attempted_hundredths == baseline.attempted.units + taken
+    and @has_figures_for(policy, plan, baseline)
+    and (@terms == terms or (@terms < terms and @shortfalls.is_empty()))
+    and every fewer in 1..@terms { not restores(policy, plan, fewer, baseline, @load) }
+}
+
+pub spec fn Forecast.has_figures_for(self, policy: Policy, plan: Plan, baseline: Totals) -> Bool {
+  taken = @terms * @load.units
+  passed = @terms * least_to_pass(plan, @load)
+  earned = baseline.earned.units + passed
+  @attempted_hundredths == baseline.attempted.units + taken
     and @gpa.units
       == (baseline.points.units + plan.min_gpa.units * taken) / (baseline.graded.units + taken)
     and @completion.units == earned * 100 * 100 / (baseline.attempted.units + taken)
@@ -53,11 +70,57 @@ pub fn just_meeting(
   claim result.is_of(policy, plan, terms, baseline, planned)
 
   load = Load(max(term_load(policy, baseline, planned, terms), plan.min_credits))
-  passed = max(least_share(load, plan.min_completion), plan.min_credits)
+
+  // Only one early term needs trying, however long the plan is. A standard that it misses is one
+  // that further terms don't gain on.
+  soonest = soonest_recovery(policy, plan, baseline, load)
+  if soonest < terms {
+    early = after_terms(policy, plan, soonest, baseline, load)
+    if early.shortfalls.is_empty() { return early }
+  }
+
+  after_terms(policy, plan, terms, baseline, load)
+}
+
+// The fewest terms that reach the minimum GPA and completion, of those that the plan gains on.
+fn soonest_recovery(policy: Policy, plan: Plan, baseline: Totals, load: Load) -> TermCount {
+  points_short = grade_points(baseline.graded, policy.min_gpa) - baseline.points
+  points_gained = grade_points(load, plan.min_gpa) - grade_points(load, policy.min_gpa)
+
+  rate = policy.min_completion.units
+  completion_short = baseline.attempted * rate - baseline.earned * 10_000
+  completion_gained = credits_passed(plan, load) * 10_000 - load * rate
+
+  max(
+    terms_to_make_up(points_short.units, points_gained.units),
+    terms_to_make_up(completion_short.units, completion_gained.units),
+  )
+}
+
+// With nothing gained each term, no later term does better than the first.
+fn terms_to_make_up(short: Int, gained: Int) -> TermCount {
+  if short > 0 and gained > 0 { short.ceil_div(gained) } else { 1 }
+}
+
+fn credits_passed(plan: Plan, load: Load) -> Credits {
+  claim result.units == least_to_pass(plan, load)
+
+  max(least_share(load, plan.min_completion), plan.min_credits)
+}
+
+fn after_terms(
+  policy: Policy,
+  plan: Plan,
+  terms: TermCount,
+  baseline: Totals,
+  load: Load,
+) -> Forecast {
+  claim result.load == load and result.terms == terms
+  claim result.has_figures_for(policy, plan, baseline)
 
   taken = i128(terms) * load.units
   attempted = taken + baseline.attempted.units
-  earned = i128(terms) * passed.units + baseline.earned.units
+  earned = i128(terms) * credits_passed(plan, load).units + baseline.earned.units
   points = taken * plan.min_gpa.units + baseline.points.units
   to_go = max(policy.program_credits.units - earned - baseline.pending.units, 0)
   gpa = Gpa.units(Int(points / (taken + baseline.graded.units)))
@@ -69,6 +132,7 @@ pub fn just_meeting(
 
   Forecast {
     load,
+    terms,
     gpa,
     completion,
     attempted_hundredths: attempted,

@@ -772,9 +772,15 @@ fn Model.forecast(self, policy: Policy, student: Student, standing: Standing) ->
   var passed = plan.min_credits.units
   while passed * 10_000 / load < plan.min_completion.units { passed += 1 }
 
-  sums = @after_plan(policy, student, count, load, plan.min_gpa.units, passed)
+  endings = List.filled_by(
+    count,
+    at => @after_plan(policy, student, at + 1, load, plan.min_gpa.units, passed),
+  )
+  last = endings.find_where(each => missed_standards(policy, each).is_empty()) else (count - 1)
+  sums = endings[last]
   Forecast {
     load: Credits.units(load),
+    terms: last + 1,
     gpa: Gpa.units(sums.points / sums.graded),
     completion: Percent.units(sums.earned * 10_000 / sums.attempted),
     attempted_hundredths: sums.attempted,
@@ -807,4 +813,37 @@ test "the checks of 3,000 random students' approved plans agree with the model" 
   }
 
   expect short > 100 and enough > 10
+}
+
+test "the checks of long plans stop where the model does, which tries every term" {
+  set_time_limit(120s)
+  var midway = 0, short = 0
+  for seed in 0..3000 {
+    var rng = random.new(seed), policy = draw_policy(edit rng)
+    policy.credit_limit = Credits(30 + rng.below(150))
+    plan = Plan {
+      min_gpa: Gpa.units(100 + rng.below(301)),
+      min_completion: Percent.units(4000 + rng.below(6001)),
+      min_credits: draw_credits(edit rng),
+      terms: 1 + rng.below(20),
+    }
+
+    (drawn, model) = draw_student(edit rng, 3 + seed % 5)
+    student = Student {
+      ..drawn,
+      terms: drawn.terms + [Term { name: "off", appeal: :approved(plan) }],
+    }
+
+    assessment = assess(policy, student)
+    expected = model.forecast(policy, student, assessment.standing)
+    expect (seed, assessment.plan_forecast) == (seed, expected)
+
+    ending = expected else continue
+    ends_short = not ending.shortfalls.is_empty()
+    expect (seed, render(policy, assessment).contains("Just meeting")) == (seed, ends_short)
+    if ends_short { short += 1 }
+    if ending.terms > 1 and plan.terms != ending.terms { midway += 1 }
+  }
+
+  expect midway > 100 and short > 100
 }

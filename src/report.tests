@@ -2,7 +2,8 @@ import ./grades { Grade }
 import ./progress { assess }
 import ./records { Resolution, Student, Term }
 import ./samples {
-  back_on, modest_plan, recovering, retaking, suspended, term_of, term_with, usual, warned,
+  back_on, modest_plan, on_long_plan, recovering, retaking, short_program, suspended, term_of,
+  term_with, usual, warned,
 }
 
 const plan = Plan { min_gpa: 2.5, min_completion: 75, min_credits: 6, terms: 3 }
@@ -286,6 +287,16 @@ test "a plan that's enough, or has no end, isn't said to end short" {
   )
   report = report_for(back_on(approved), recovering())
   expect report.contains("To meet the plan") and not report.contains("Just meeting the plan")
+}
+
+test "a long plan is said to end short only if none of its terms would restore good standing" {
+  restoring = report_for(on_long_plan(2.5), short_program)
+  expect restoring.contains("To meet the plan") and not restoring.contains("Just meeting the plan")
+  expect report_for(on_long_plan(2), short_program).contains(
+    "    Just meeting the plan, on 12 credits a term, ends short of the standards:\n"
+      + "      GPA 1.88 is below 2.00\n"
+      + "      54 credits were attempted, and the limit is 45\n"
+  )
 }
 
 test "a plan that would break the credit limit says so" {

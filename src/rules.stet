@@ -435,8 +435,8 @@ pub proof fn planning_changes_no_standing(
   }
 }
 
-// A student who just meets their approved plan, on the forecast's load, ends its last term short of
-// the standards that the forecast lists, and no others.
+// A student who just meets their approved plan, on the forecast's load and for its number of terms,
+// ends short of the standards that the forecast lists, and no others.
 pub proof fn forecast_comes_true(
   policy: Policy,
   student: Student,
@@ -450,7 +450,7 @@ pub proof fn forecast_comes_true(
   require later.terms == student.terms + future
   require assessed.is_of(policy, student), reassessed.is_of(policy, later)
   require assessed.standing == :probation(plan), assessed.plan_forecast == forecast
-  require plan.terms is some(terms) and terms == future.size
+  require future.size == forecast.terms
   require are_as_planned(future, student, forecast.load.units)
 
   spec points = plan.min_gpa.units * forecast.load.units

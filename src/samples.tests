@@ -47,6 +47,19 @@ pub fn back_on(plan: Plan) -> Student {
   Student { ..suspended, terms: suspended.terms + [summer] }
 }
 
+pub const short_program = Policy { ..recovering(), program_credits: 30, credit_limit: 45 }
+
+// A student with three terms of a plan left, which together would pass the short program's limit.
+pub fn on_long_plan(min_gpa: Gpa) -> Student {
+  plan = Plan { min_gpa, min_completion: 100, terms: 4 }
+  terms = [
+    term_with("Fall", [("ART", 6, :f)]),
+    term_with("Spring", [("BIO", 6, :c)]),
+    Term { ..term_with("Autumn", [("CHEM", 6, :b)]), appeal: :approved(plan) },
+  ]
+  Student { id: "ann", terms, next_load: 12 }
+}
+
 pub const warned = Student {
   id: "ann",
   terms: [term_with("Fall", [("ART", 3, :f), ("BIO", 3, :f), ("ENG", 9, :c)])],
