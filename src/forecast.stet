@@ -22,13 +22,23 @@ pub spec fn least_to_pass(plan: Plan, load: Load) -> Int {
   max((load.units * plan.min_completion.units).ceil_div(100 * 100), plan.min_credits.units)
 }
 
-// Whether the record meets every standard after just meeting the plan for this many terms.
-pub spec fn restores(policy: Policy, plan: Plan, terms: Int, baseline: Totals, load: Load) -> Bool {
-  taken = terms * load.units
+// Whether the record meets the standard after just meeting the plan for this many terms.
+spec fn reaches(
+  policy: Policy,
+  standard: Standard,
+  plan: Plan,
+  terms: Int,
+  baseline: Totals,
+  load: Load,
+) -> Bool {
   passed = terms * least_to_pass(plan, load)
-  every standard: Standard {
-    policy.is_reached_after(standard, baseline, taken, plan.min_gpa.units, passed)
-  }
+  policy.is_reached_after(standard, baseline, terms * load.units, plan.min_gpa.units, passed)
+}
+
+pub spec fn restores(policy: Policy, plan: Plan, terms: Int, baseline: Totals, load: Load) -> Bool {
+  reaches(policy, :gpa, plan, terms, baseline, load)
+    and reaches(policy, :completion, plan, terms, baseline, load)
+    and reaches(policy, :credit_limit, plan, terms, baseline, load)
 }
 
 pub spec fn Forecast.is_of(
@@ -84,6 +94,15 @@ pub fn just_meeting(
 
 // The fewest terms that reach the minimum GPA and completion, of those that the plan gains on.
 fn soonest_recovery(policy: Policy, plan: Plan, baseline: Totals, load: Load) -> TermCount {
+  require plan.min_credits <= load
+
+  // If any term restores good standing, this is the first that does.
+  claim every terms: TermCount {
+    if restores(policy, plan, terms, baseline, load) {
+      result <= terms and restores(policy, plan, result, baseline, load)
+    }
+  }
+
   points_short = grade_points(baseline.graded, policy.min_gpa) - baseline.points
   points_gained = grade_points(load, plan.min_gpa) - grade_points(load, policy.min_gpa)
 
@@ -91,14 +110,41 @@ fn soonest_recovery(policy: Policy, plan: Plan, baseline: Totals, load: Load) ->
   completion_short = baseline.attempted * rate - baseline.earned * 10_000
   completion_gained = credits_passed(plan, load) * 10_000 - load * rate
 
-  max(
-    terms_to_make_up(points_short.units, points_gained.units),
-    terms_to_make_up(completion_short.units, completion_gained.units),
-  )
+  for_gpa = terms_to_make_up(points_short.units, points_gained.units)
+  for_completion = terms_to_make_up(completion_short.units, completion_gained.units)
+  soonest = max(for_gpa, for_completion)
+
+  prove every terms: TermCount {
+    reaches(policy, :gpa, plan, terms, baseline, load)
+      == (terms * points_gained.units >= points_short.units)
+  }
+
+  prove every terms: TermCount {
+    reaches(policy, :completion, plan, terms, baseline, load)
+      == (terms * completion_gained.units >= completion_short.units)
+  }
+
+  prove every terms: TermCount {
+    if restores(policy, plan, terms, baseline, load) {
+      soonest <= terms and restores(policy, plan, soonest, baseline, load)
+    }
+  } by {
+    holds_in_between(points_short.units, points_gained.units, for_gpa, soonest, terms)
+    holds_in_between(
+      completion_short.units, completion_gained.units, for_completion, soonest, terms,
+    )
+    fewer_terms_keep_the_limit(policy, plan, soonest, terms, baseline, load)
+  }
+
+  soonest
 }
 
 // With nothing gained each term, no later term does better than the first.
 fn terms_to_make_up(short: Int, gained: Int) -> TermCount {
+  claim every terms: TermCount {
+    if terms * gained >= short { result <= terms and result * gained >= short }
+  }
+
   if short > 0 and gained > 0 { short.ceil_div(gained) } else { 1 }
 }
 
@@ -149,4 +195,57 @@ proof fn rounding_keeps_order(part: Int, whole: Int, threshold: Int) {
   require part >= 0, whole > 0
 
   claim (part / whole < threshold) == (part < threshold * whole)
+}
+
+proof fn holds_in_between(short: Int, gained: Int, first: Int, between: Int, last: Int) {
+  claim if first <= between <= last and first * gained >= short and last * gained >= short {
+    between * gained >= short
+  }
+}
+
+proof fn fewer_terms_keep_the_limit(
+  policy: Policy,
+  plan: Plan,
+  fewer: Int,
+  terms: Int,
+  baseline: Totals,
+  load: Load,
+) {
+  require least_to_pass(plan, load) <= load.units
+
+  claim if fewer <= terms and reaches(policy, :credit_limit, plan, terms, baseline, load) {
+    reaches(policy, :credit_limit, plan, fewer, baseline, load)
+  }
+}
+
+pub proof fn no_shortfalls_means_restored(
+  policy: Policy,
+  plan: Plan,
+  baseline: Totals,
+  forecast: Forecast,
+) {
+  require forecast.has_figures_for(policy, plan, baseline)
+
+  claim forecast.shortfalls.is_empty()
+    == restores(policy, plan, forecast.terms, baseline, forecast.load)
+}
+
+pub proof fn only_one_forecast(
+  policy: Policy,
+  plan: Plan,
+  terms: TermCount,
+  baseline: Totals,
+  planned: Load?,
+  a: Forecast,
+  b: Forecast,
+) {
+  require a.is_of(policy, plan, terms, baseline, planned)
+  require b.is_of(policy, plan, terms, baseline, planned)
+
+  claim a == b
+
+  no_shortfalls_means_restored(policy, plan, baseline, a)
+  no_shortfalls_means_restored(policy, plan, baseline, b)
+  prove a.load == b.load
+  prove a.terms == b.terms
 }

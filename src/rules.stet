@@ -1,7 +1,9 @@
 // The rules in NOTES.md, proved of what `assess` returns for a student's record. None of this runs.
 import ./entries { attempts_in, courses_in, are_new, are_totals_of }
 import ./failures { failures_gain_nothing, has_no_points, late_failures_gain_nothing }
-import ./forecast { Forecast, least_to_pass }
+import ./forecast {
+  Forecast, least_to_pass, no_shortfalls_means_restored, only_one_forecast, restores,
+}
 import ./history { TermReview, no_two_warning_terms, plan_keeps_aid, suspension_outlasts_terms_off }
 import ./later_terms { are_as_planned, is_sum_after, passed_units, planned_terms_add_up }
 import ./lost_credits {
@@ -304,6 +306,13 @@ pub proof fn order_of_rows_changes_nothing(
       and reassessed.recovery is some(b) {
     only_one_is_shortest(policy, limits, assessed.baseline, student.next_load, a, b)
   }
+
+  if assessed.standing is :probation(some(plan))
+      and plan.terms is some(terms)
+      and assessed.plan_forecast is some(a)
+      and reassessed.plan_forecast is some(b) {
+    only_one_forecast(policy, plan, terms, assessed.baseline, student.next_load, a, b)
+  }
 }
 
 // Rule 10. An approved appeal lifts a suspension, or puts its plan in force for its term, or else
@@ -433,6 +442,96 @@ pub proof fn planning_changes_no_standing(
       policy, student.terms, other.terms, assessed.terms, reassessed.terms, at,
     )
   }
+}
+
+// Rule 14. A term off restores good standing only if it posts a late grade and the record then
+// meets every standard. That always does, except in suspension, and no other term has its reason.
+pub proof fn only_late_grades_restore_in_a_term_off(
+  policy: Policy,
+  student: Student,
+  assessed: Assessment,
+  at: Size,
+) {
+  require assessed.is_of(policy, student), at < student.terms.size
+
+  spec term = student.terms[at]
+  spec review = assessed.terms[at]
+  spec was_behind = at > 0 and assessed.terms[at - 1].after is not :good
+  spec is_restored = term.is_off() and was_behind and review.after is :good
+
+  claim are_totals_of(review.overall, record_of(student.terms[..at + 1]), policy.repeats)
+  claim if term.is_off() and was_behind {
+    is_restored
+      == (term.resolved.size > 0
+        and policy.is_satisfied_by(review.overall)
+        and review.during is not :suspended)
+  }
+
+  claim (review.reason is :meets_after_late_grades) == is_restored
+
+  study_is_as_given(policy, student, assessed)
+}
+
+// Rule 15. Two records that begin with the same terms have the same standings, reasons and figures
+// in those, whatever late grades or anything else their later terms have.
+pub proof fn later_terms_change_no_earlier_standing(
+  policy: Policy,
+  student: Student,
+  assessed: Assessment,
+  other: Student,
+  reassessed: Assessment,
+  shared: Size,
+) {
+  require shared <= student.terms.size, shared <= other.terms.size
+  require student.terms[..shared] == other.terms[..shared]
+  require assessed.is_of(policy, student), reassessed.is_of(policy, other)
+
+  claim every at in 0..shared { reviews_agree(assessed.terms[at], reassessed.terms[at]) }
+
+  if shared > 0 {
+    later_terms_change_no_earlier_standing(policy, student, assessed, other, reassessed, shared - 1)
+    prove student.terms[shared - 1] == other.terms[shared - 1]
+    prove assessed.terms[shared - 1].overall == reassessed.terms[shared - 1].overall
+    prove assessed.terms[shared - 1].term == reassessed.terms[shared - 1].term
+    prove assessed.terms[shared - 1].during == reassessed.terms[shared - 1].during
+    prove reviews_agree(assessed.terms[shared - 1], reassessed.terms[shared - 1])
+  }
+}
+
+// Rule 16. If just meeting an approved plan, on the forecast's load, ends any of its remaining
+// terms in good standing, then the forecast has no shortfalls, and it's of no later a term.
+pub proof fn plan_that_restores_is_never_called_short(
+  policy: Policy,
+  student: Student,
+  assessed: Assessment,
+  plan: Plan,
+  forecast: Forecast,
+  future: [Term],
+  later: Student,
+  reassessed: Assessment,
+) {
+  require later.terms == student.terms + future
+  require assessed.is_of(policy, student), reassessed.is_of(policy, later)
+  require assessed.standing == :probation(plan), assessed.plan_forecast == forecast
+  require plan.terms is some(terms) and 1 <= future.size <= terms
+  require are_as_planned(future, student, forecast.load.units)
+
+  spec points = plan.min_gpa.units * forecast.load.units
+  spec passed = least_to_pass(plan, forecast.load)
+
+  require every term in future {
+    point_units(term.own_attempts()) == points and passed_units(term.own_attempts()) == passed
+  }
+
+  require reassessed.standing is :good
+
+  claim forecast.shortfalls.is_empty() and forecast.terms <= future.size
+
+  future_adds_up(policy, student, assessed, future, forecast.load.units, later, reassessed)
+  sum_bounds(future, term => point_units(term.own_attempts()), points, points)
+  sum_bounds(future, term => passed_units(term.own_attempts()), passed, passed)
+  no_shortfalls_means_restored(policy, plan, assessed.baseline, forecast)
+  prove restores(policy, plan, future.size, assessed.baseline, forecast.load)
 }
 
 // A student who just meets their approved plan, on the forecast's load and for its number of terms,
