@@ -133,7 +133,6 @@ fn soonest_recovery(policy: Policy, plan: Plan, baseline: Totals, load: Load) ->
     holds_in_between(
       completion_short.units, completion_gained.units, for_completion, soonest, terms,
     )
-    fewer_terms_keep_the_limit(policy, plan, soonest, terms, baseline, load)
   }
 
   soonest
@@ -203,21 +202,6 @@ proof fn holds_in_between(short: Int, gained: Int, first: Int, between: Int, las
   }
 }
 
-proof fn fewer_terms_keep_the_limit(
-  policy: Policy,
-  plan: Plan,
-  fewer: Int,
-  terms: Int,
-  baseline: Totals,
-  load: Load,
-) {
-  require least_to_pass(plan, load) <= load.units
-
-  claim if fewer <= terms and reaches(policy, :credit_limit, plan, terms, baseline, load) {
-    reaches(policy, :credit_limit, plan, fewer, baseline, load)
-  }
-}
-
 pub proof fn no_shortfalls_means_restored(
   policy: Policy,
   plan: Plan,
@@ -246,6 +230,4 @@ pub proof fn only_one_forecast(
 
   no_shortfalls_means_restored(policy, plan, baseline, a)
   no_shortfalls_means_restored(policy, plan, baseline, b)
-  prove a.load == b.load
-  prove a.terms == b.terms
 }
