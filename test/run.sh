@@ -36,6 +36,26 @@ sed '1s/: 180}/: 400, "recovery": {"max_gpa": 3, "max_terms": 20}}/; 1s/: 67,/: 
 test "$(grep -c 'recovery plan' out)" = 10000
 test "$(grep -c '^  Shortest recovery plan: 20 terms of 12 credits' out)" = 10000
 
+# Half of these students finish an incomplete over the summer. The others are on the longest plan
+# and the smallest load, which restores good standing after 120,000 terms.
+spring='{"name": "Spring", "courses": [{"course": "BIO", "credits": 6, "grade": "I"}]}'
+summer='{"name": "Summer", "resolved": [{"course": "BIO", "grade": "C"}]}'
+fall='{"name": "Fall", "courses": [{"course": "ART", "credits": 6, "grade": "F"}]}'
+plan='{"min_gpa": 2.01, "min_completion": 100, "terms": 9223372036854775807}'
+winter='{"name": "Winter", "appeal": {"approved": true, "plan": '$plan'}}'
+awk -v late="$spring, $summer" -v planned="$spring, $fall, $winter" 'BEGIN {
+  printf "{\"policy\": {\"min_gpa\": 2, \"min_completion\": 67,"
+  printf "\"program_credits\": 120, \"credit_limit\": 10000}, \"students\": ["
+  for (student = 0; student < 20000; student++) {
+    printf "%s{\"id\": \"s%d\", \"next_load\": 0.01, ", student ? "," : "", student
+    printf "\"terms\": [%s]}\n", student % 2 ? planned : late
+  }
+  print "]}"
+}' | "$PROGRAM" > out
+test "$(grep -c '^  Summer: met the standards after late grades$' out)" = 10000
+test "$(grep -c '^  To meet the plan in each of the next' out)" = 10000
+test "$(grep -c 'Just meeting the plan' out)" = 0
+
 # A file that was cut short gives no report at all.
 code=0
 head -n 100 college.json | "$PROGRAM" > out 2> err || code=$?
