@@ -48,6 +48,8 @@ There are three standards: the GPA, the completion rate, and being able to finis
 | Suspension | no | suspension, until an approved appeal starts probation |
 | Probation | yes | probation if there's a plan that was met and has terms left, and otherwise suspension |
 
+A term off carries the standing over, unless it puts the limit out of reach for a student in good standing or on warning, who is then suspended. But if it posts a late grade, and the record then meets all three standards, a student on warning or probation ends it in good standing, which ends any plan. The reason is "met the standards after late grades", or `:meets_after_late_grades` in the library. A suspended student stays suspended, since sitting out never clears a suspension.
+
 If an approved appeal neither lifts a suspension nor gives a plan to a student on probation, that term's reasons end by saying that it changed nothing. The library gives this as the review's `approval_changed_nothing`.
 
 ## Looking ahead
@@ -56,7 +58,7 @@ All of these count `next_retakes` as `repeats` says, and take every other future
 
 - **Next term's needs** are the least results that meet the standards in one term.
 - **The shortest recovery plan** is proposed if the policy has `recovery`, to each student who isn't in good standing or whose record misses a standard. It has the fewest terms that `max_gpa` and `max_terms` allow, or else the report says that none fits. Its targets are the least that end it meeting the standards, but never less than the policy's own minimums.
-- **An approved plan** with a number of terms is checked while the student is on probation, on a load of at least its `min_credits`. If just meeting it would end its last term short of a standard, the report says which.
+- **An approved plan** with a number of terms is checked while the student is on probation, on a load of at least its `min_credits`. If just meeting it would end none of its remaining terms in good standing, the report says which standards the last would miss.
 
 [NOTES.md](NOTES.md) has the finer rules and the open questions.
 
@@ -66,7 +68,7 @@ A Stet program adds this folder with `stet add DIR college/aid_standing`, and th
 
 `assess(policy, student)` takes a `Policy` (src/policy.stet) and a `Student` (src/records.stet). It returns the standing, a review of each term and next term's needs, as data, or fails with `NothingToResolve` or `ListedTwice`, which name the term and the course, or with `InvalidRetakes`. `parse` reads the JSON, and `render` writes the text.
 
-The assessment's `recovery` is `:proposed`, with a `plan` that's ready to approve and its `load`, or `:no_plan_fits`. Its `plan_forecast` has the load, the final figures and the `shortfalls` from just meeting an approved plan. Each is none where it doesn't apply.
+The assessment's `recovery` is `:proposed`, with a `plan` that's ready to approve and its `load`, or `:no_plan_fits`. Its `plan_forecast` has the load, the figures and the `shortfalls` from just meeting an approved plan for `terms` more terms. That's up to the first that would end in good standing, or else all that remain. Each is none where it doesn't apply.
 
 ## What's proved
 
@@ -85,6 +87,9 @@ These are proved of what `assess` returns, for any policy and student. The numbe
 11. A student who takes a proposed plan's load and retakes, and meets its targets in every term, ends it in good standing. As in rule 7, every grade is a letter, the other courses are new, and there are no late grades or transfers.
 12. If a student who's due a proposal can reach good standing in up to `max_terms` such terms, on the load for that many and with no term's GPA above `max_gpa`, then a plan is proposed, and it's no longer. Printing "No recovery plan fits" is only tested.
 13. Two accepted records that differ only in `next_retakes`, under policies that differ only in `recovery`, get the same standings and reasons.
+14. A term off restores good standing exactly when it posts a late grade, the record then meets every standard, and the student isn't suspended during it. Just those terms have the reason `:meets_after_late_grades`.
+15. Two accepted records that begin with the same terms get the same standings, reasons and figures for those, whatever late grades follow.
+16. If just meeting an approved plan, on the forecast's load, ends any of its remaining terms in good standing, `plan_forecast` has no shortfalls and is of no later a term. Just meeting it means terms as in rule 11, each with exactly its GPA and the fewest credits that meet it. Leaving out the "Just meeting the plan" lines is only tested.
 
 And along the way:
 
@@ -93,10 +98,10 @@ And along the way:
 - `assess` refuses a student exactly when a late grade has no open incomplete, a term lists a course twice with credits, or the retakes break a limit in "The input".
 - The reason given for a standing is true of that term, and a plan's targets are listed as missed just when they were.
 - An appeal that's denied or not needed changes nothing, and only another approved plan replaces a plan.
-- A student in good standing who can still finish keeps aid for the next term. A term off changes no standing, unless the limit can't be kept.
+- A student in good standing who can still finish keeps aid for the next term. A term off changes no standing, unless the limit can't be kept or rule 14 restores it.
 - Next term's load is the planned one, or else the usual one, cut to the room under the limit if there's some.
 - A proposal's load and targets are as "Looking ahead" says, and its completion is its credits over its load, rounded down.
-- If an approved plan's remaining terms, as in rule 11, each have exactly its GPA and the fewest credits that meet it, the last ends short of just the standards that `plan_forecast` lists.
+- Just meeting an approved plan for the forecast's `terms` ends short of just the standards that `plan_forecast` lists. A forecast that lists any is of all the plan's remaining terms.
 - A rounded GPA or rate is below a threshold exactly when the real one is.
 
 ## Where the proofs stop
