@@ -74,31 +74,33 @@ The assessment's `recovery` is `:proposed`, with a `plan` that's ready to approv
 
 These are proved of what `assess` returns, for any policy and student. The numbers are those of the rules in NOTES.md, and [src/rules.stet](src/rules.stet) states each one.
 
+Rules 7, 11, 12 and 16 look ahead, and cover only *planned terms*. Each of those has the stated load, all with letter grades. Their courses are the planned retakes and new courses. A W, I, P or NP, any other repeat, a transfer or a late grade isn't covered.
+
 1. Every course and transfer given is attempted exactly once, and a late grade adds no attempt. Each course earns its largest pass, and no more.
 2. A term of study on warning is never followed by another on warning, however many terms off lie between them.
 3. Without an approved appeal, a suspension outlasts any number of terms off.
 4. A student on probation who meets the approved plan keeps aid, on the same targets, in every term that it covers, until they're in good standing or another plan is approved.
 5. After a term of study, a student is in good standing exactly when their record so far meets every standard.
-6. Once the credits to spare are negative, no later terms of any kind end with the program's credits earned within the limit. Until then, passing the open incompletes and the credits to go, in new courses, does.
-7. If the next term is the stated load, of the planned retakes and new courses with letter grades, the results asked for end it in good standing, and a hundredth less of either doesn't. "Out of reach" means that no result does. This doesn't cover a term with any other repeat, a transfer, a late grade, or a W, I, P or NP.
+6. Once the credits to spare are negative, nothing that the student does can finish the program within the limit. Until then, they can earn its credits within the limit by passing their open incompletes, and the credits to go in new courses. That doesn't mean that their GPA can recover.
+7. A planned term with the GPA and the credits that next term's needs ask for ends in good standing. With a hundredth less of either, it doesn't. "Out of reach" means that no result would do.
 8. A term whose only letter grades are Fs, on time or late, never raises the GPA. Whatever else a student's latest term has, failing one more course never ends it with a higher GPA.
 9. Two accepted records that differ only in the order of their terms' courses get the same standings, reasons and figures. That both are accepted or neither is only tested.
 10. A review says that an approved appeal changed nothing exactly when it neither lifted a suspension nor gave a plan to a student on probation. Printing that is only tested.
-11. A student who takes a proposed plan's load and retakes, and meets its targets in every term, ends it in good standing. As in rule 7, every grade is a letter, the other courses are new, and there are no late grades or transfers.
-12. If a student who's due a proposal can reach good standing in up to `max_terms` such terms, on the load for that many and with no term's GPA above `max_gpa`, then a plan is proposed, and it's no longer. Printing "No recovery plan fits" is only tested.
+11. A student who meets a proposed plan's targets in each of its planned terms ends it in good standing. They may still be suspended on the way.
+12. A student who's due a proposal gets the shortest, if they can reach good standing in up to `max_terms` planned terms with no term's GPA above `max_gpa`. This is for the load in "Looking ahead", and another load might do better. Printing "No recovery plan fits" is only tested.
 13. Two accepted records that differ only in `next_retakes`, under policies that differ only in `recovery`, get the same standings and reasons.
-14. A term off restores good standing exactly when it posts a late grade, the record then meets every standard, and the student isn't suspended during it. Just those terms have the reason `:meets_after_late_grades`.
+14. A term off restores good standing exactly when the student is on warning or probation during it, it posts a late grade, and the record then meets every standard. Just those terms have the reason `:meets_after_late_grades`.
 15. Two accepted records that begin with the same terms get the same standings, reasons and figures for those, whatever late grades follow.
-16. If just meeting an approved plan, on the forecast's load, ends any of its remaining terms in good standing, `plan_forecast` has no shortfalls and is of no later a term. Just meeting it means terms as in rule 11, each with exactly its GPA and the fewest credits that meet it. Leaving out the "Just meeting the plan" lines is only tested.
+16. If just meeting an approved plan would restore good standing in any of its remaining terms, `plan_forecast` has no shortfalls, and stops by that term. Just meeting it means planned terms with exactly its GPA and the fewest credits that meet it, to the hundredth. Real grades may not allow that: a GPA of 3.5 takes passing far more than 50%. So a plan can be called short even though everyone who meets it with letter grades recovers. Leaving out the "Just meeting the plan" lines is only tested.
 
 And along the way:
 
 - Each review has its own term's name, appeal and course totals, the totals of the record up to then, and just the standards that those miss. The standing and the credits to earn, to go and to spare come from the last review, and the needs from that and the retakes.
 - The totals are as "How it counts" says, including how many credits each of a repeat's grades has in the GPA. No course weighs less in it than its largest attempt with a letter grade. A late grade goes to the course's oldest open incomplete with credits, or else its oldest without.
 - `assess` refuses a student exactly when a late grade has no open incomplete, a term lists a course twice with credits, or the retakes break a limit in "The input".
-- The reason given for a standing is true of that term, and a plan's targets are listed as missed just when they were.
+- The reason given for a standing is true of that term. Which of a plan's targets a term missed is worked out correctly, but listing them in the report is only tested.
 - An appeal that's denied or not needed changes nothing, and only another approved plan replaces a plan.
-- A student in good standing who can still finish keeps aid for the next term. A term off changes no standing, unless the limit can't be kept or rule 14 restores it.
+- A student in good standing who can still finish keeps aid for the next term. A term off changes no standing, unless an appeal is approved for it, the limit can't be kept, or rule 14 applies.
 - Next term's load is the planned one, or else the usual one, cut to the room under the limit if there's some.
 - A proposal's load and targets are as "Looking ahead" says, and its completion is its credits over its load, rounded down.
 - Just meeting an approved plan for the forecast's `terms` ends short of just the standards that `plan_forecast` lists. A forecast that lists any is of all the plan's remaining terms.
