@@ -19,3 +19,35 @@ Each was seen in the built command, and follows a rule that's written down, but 
 6. **Should a term with no letter grades meet a plan's GPA?** A student suspended at 1.00 has an approved plan of 3.5 and 100% with no `terms`, and takes only P courses. Every term "met the plan", and they still have aid at 1.00 with 204 credits attempted.
 7. **Under `latest`, is a late grade later than a repeat that was graded before it?** Fall has ART 6 B and BIO 6 I, Spring has BIO 6 F, and Summer resolves BIO to an A. BIO's credits are earned, but the GPA keeps the F and stays at 1.50.
 8. **Should these names be one course?** MATH-101 and MATH 101 earn credit twice, and so do the Turkish İNG101 and ing101, though NOTES.md says that case doesn't matter. ART S 101 and ARTS 101 earn it once.
+
+## 2027-01-08, of eb60802: one bug, on unusual input
+
+### The bug: a control character in a course's name lets a repeat earn credit twice
+The input:
+
+    {"policy": {"min_gpa": 2, "min_completion": 67, "program_credits": 120, "credit_limit": 180},
+     "students": [{"id": "s", "terms": [
+      {"name": "Fall", "courses": [{"course": "ART", "credits": 6, "grade": "B"},
+                                   {"course": "BIO", "credits": 3, "grade": "W"}]},
+      {"name": "Spring", "courses": [{"course": "ART\u0000", "credits": 6, "grade": "B"}]}]}]}
+
+**The right answer:** Spring ends in suspension, with 6 of 15 credits earned. SPEC.md says that a repeat earns its credits once, and NOTES.md that names match "whatever their case, spacing and invisible characters". A NUL has no visible form, and an export of padded fields can leave one. The program does give this answer with a tab, a zero-width space or nothing in its place.
+
+**What the program did:** it exited with 0 and printed "good standing, eligible for aid next term", with 12 of 15 earned. `\u001a`, `\u001f` and `\u007f` gave the same, and every control character but whitespace makes a new course. It also accepts `ART` and `ART\u0000` with credits in one term, and refuses a late grade for `ART\u0000` when `ART` has an open incomplete.
+
+### What else was tried, with no bug found
+- Following the report's advice: 10,676 random suspended students had their proposals approved, and met them term by term with real grades, some with retakes. All kept aid and recovered, and none was told on the way that the plan ends short or that none fits. A calling program did the same with one of the library's proposals.
+- Reading: 1,860 wrong, missing or extra values, at every level of a document; every hundredth from 0 to 10,000 credits; shuffled fields; and a file cut at every byte. Course names were tried with each Unicode character in its other cases and its decomposed form.
+- Files: links, a named pipe, /dev/stdin, odd file names, closed streams, and input that stalls for 70 seconds.
+- Size: 500,000 students in 1.2 GB took 28 seconds and 3.7 GB of memory.
+
+### For the owner to decide
+These are gaps that README.md or NOTES.md names or allows, and that the last review didn't list. Each was seen in the built command, under that review's policy.
+
+1. **Should finishing an incomplete mend a missed plan?** Fall has ART 12 F, and Spring has BIO 12 F. Summer has an approved plan of 3, 100% and 4 terms, with CHEM 6 A and ENG 6 I, and ends in suspension. Winter only resolves ENG to an A. The student has all As under the plan, but no aid for the next term.
+2. **Should it matter which term a summer's late grade is entered on?** Spring has ART 6 B and BIO 6 I, BIO is resolved to a C, and Fall has CHEM 12 F. With the C in a Summer of its own, Fall ends in warning. With it in Fall's `resolved`, Fall ends in suspension. So the latest ticket doesn't help an office that lists only terms of study.
+3. **Should passing one course again and again meet a plan?** After two terms of 12 credits of F, a student has a plan of 3, 100% and 12 credits, with no `terms`, and takes CHEM 12 A six times. Every term "met the plan". They still have aid with 12 of 96 credits earned, when finishing is impossible.
+4. **Should a student be able to plan a retake of a D?** After five terms of 12 credits of D, "No recovery plan fits", and listing one in `next_retakes` stops the report for everyone. Two terms of retakes and one of new courses, all Bs, do restore good standing.
+5. **Should a proposal say that it assumes no late grades?** Fall has ART 9 D and BIO 3 I, and Spring has CHEM 12 C. The proposal is one term at 2.75. The student gets 3.00, BIO becomes an F, and they're suspended at 1.91. The report prints that assumption only under next term's needs.
+6. **Should ids and term names that differ by a space be refused?** "ann" and "ann " each have a term of Fs, and both keep aid, where one student would be suspended. "Fall" and "Fall ", each with the same ART 12 A, put an A student on warning. When two ids do match, the message doesn't say which id it is.
+7. **Should full-width letters match ordinary ones?** ＭＡＴＨ１０１ and MATH101 earn credit twice, like the names in the last review's question 8.
