@@ -8,6 +8,14 @@ fn with_tool(scene: fn()) {
   scenarios.run(main, autostart: false, files: [("office.json", office)], scene)
 }
 
+// The input for the usual policy and these students.
+fn records_of(students: Str) -> Text {
+  `{"policy": {"min_gpa": 2, "min_completion": 67, "program_credits": 120, "credit_limit": 180},`
+    + `"students": [`
+    + students
+    + `]}`
+}
+
 test "the example is reported, from a file or standard input" with scenarios {
   with_tool(() => {
     expect run_command("office.json") == CommandResult { stdout: office_report }
@@ -52,6 +60,26 @@ test "a course that's listed twice in a term is refused, in any order" with scen
     expect (ended.exit_code, ended.stdout) == (1, "")
     expect ended.stderr.replace(`"MATH 101"`, "math101")
       == "aid-standing: student s1: term Fall lists math101 twice with credits\n"
+  })
+}
+
+test "two transfers of one course in a term exit with 1, and are called transfers" with scenarios {
+  (names, named): (List<Text>, Str) = each(
+    (["ELECTIVE", "ELECTIVE", "ELECTIVE"], "ELECTIVE"),
+    (["ELECTIVE", "elective "], `"elective "`),
+  )
+  input = records_of(
+    `{"id": "ann", "terms": [{"name": "Fall",`
+      + `"courses": [{"course": "ART", "credits": 3, "grade": "A"}], "transfers": [`
+      + names.map(course => `{"credits": 3, "course": "` + course + `"}`).join(",")
+      + `]}]}`
+  )
+
+  with_tool(() => {
+    expect run_command("", input: input) == CommandResult {
+      exit_code: 1,
+      stderr: "aid-standing: student ann: term Fall has two transfers of {named} with credits\n",
+    }
   })
 }
 
