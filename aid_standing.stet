@@ -23,7 +23,8 @@ import ./src/units
 pub fn assess(policy: Policy, student: Student) -> Assessment
     fails NothingToResolve | ListedTwice | InvalidRetakes {
   // A record is refused only for a late grade that has no incomplete to go to, for a course that's
-  // listed twice with credits in one term, or for retakes that aren't allowed.
+  // listed twice with credits in a term's courses or in its transfers, or for retakes that aren't
+  // allowed.
   claim succeeds
     == (posting.can_post(student.terms)
       and retakes.are_allowed(student, posting.record_of(student.terms)))

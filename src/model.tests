@@ -554,6 +554,33 @@ test "a record is refused just when a term lists a course twice with credits" {
   expect refused > 200
 }
 
+test "a first term earns every credit that it transfers, or is refused since two share a course" {
+  var refused = 0, several = 0
+  for seed in 0..1000 {
+    var rng = random.new(seed), term = Term { name: "t" }
+    for _ in 0..seed % 7 {
+      term.transfers.push(Transfer {
+        course: draw_course(edit rng),
+        credits: draw_credits(edit rng),
+      })
+    }
+
+    numbers =
+      term.transfers.filter(moved => moved.credits > 0).map(moved => number_of(moved.course))
+    earned =
+      assessment_of(draw_policy(edit rng), [term]).map(found => found.terms[0].overall.earned)
+    if Set.of(numbers).size < numbers.size {
+      expect (seed, earned) == (seed, none)
+      refused += 1
+    } else {
+      expect (seed, earned) == (seed, term.transfers.sum(moved => moved.credits))
+      if numbers.size > 1 { several += 1 }
+    }
+  }
+
+  expect refused > 100 and several > 100
+}
+
 test "a term's reasons end by saying that its approved appeal changed nothing, just when it did" {
   set_time_limit(120s)
   line = "\n    the approved appeal changed nothing, since this term didn't begin in suspension"

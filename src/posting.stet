@@ -52,9 +52,22 @@ pub spec fn lists_each_once(rows: [CourseResult]) -> Bool {
   }
 }
 
+// The same, of a term's transfers.
+pub spec fn transfers_each_once(term: Term) -> Bool {
+  every later in 0..term.transfers.size {
+    every at in 0..later {
+      term.transfers[at].credits == 0
+        or term.transfers[later].credits == 0
+        or course_key(term.transfers[at].course) != course_key(term.transfers[later].course)
+    }
+  }
+}
+
 pub spec fn can_post(terms: [Term]) -> Bool {
   every at in 0..terms.size {
-    can_resolve(record_of(terms[..at]), terms[at].resolved) and lists_each_once(terms[at].courses)
+    can_resolve(record_of(terms[..at]), terms[at].resolved)
+      and transfers_each_once(terms[at])
+      and lists_each_once(terms[at].courses)
   }
 }
 

@@ -64,7 +64,8 @@ pub spec fn Assessment.has_forecast_for(self, policy: Policy, student: Student) 
 
 pub fn assess(policy: Policy, student: Student) -> Assessment {
   // A record is refused only for a late grade that has no incomplete to go to, for a course that's
-  // listed twice with credits in one term, or for retakes that aren't allowed.
+  // listed twice with credits in a term's courses or in its transfers, or for retakes that aren't
+  // allowed.
   claim succeeds == (can_post(student.terms) and are_allowed(student, record_of(student.terms)))
   claim if succeeds { result.is_of(policy, student) }
 
