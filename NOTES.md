@@ -20,6 +20,7 @@
 14. A term off restores good standing only if it posts a late grade and the record then meets every standard.
 15. A late grade never changes the standing of a term before the one that posts it.
 16. The report never says that a plan ends short if just meeting it would restore good standing.
+17. No accepted term has two transfers with credits for one course.
 
 ## Other rules
 - A term with no credits of its own courses is a term off. A term of withdrawals is a term of study, so it restores a student who then meets every standard.

@@ -26,6 +26,8 @@ One JSON file has a program's `policy` and its `students`. Fields marked ? are o
 
 A term's `courses` can't have two rows for the same course that both have more than zero credits. Names match as they do for repeats, so a lab with credits needs its own name. A row with no credits, or a transfer, may share a course's name.
 
+Nor can a term's `transfers` have two such rows, so different transferred courses need different names, such as ELECTIVE 1 and ELECTIVE 2. That goes for different terms too, where nothing is refused: a transfer that shares its name with a course, or with another term's transfer, is a repeat.
+
 A term's `resolved` rows post in the order listed. So if a course has two open incompletes, the order of its two late grades decides which gets which.
 
 Only a failed course can be in `next_retakes`. Counting only rows with credits, it must have an F, and no pass, transfer or open incomplete. Names match as for repeats, and none may be listed twice. Retakes need a `next_load`, and can't add up to more. Anything else is a mistake in the records.
@@ -66,7 +68,7 @@ All of these count `next_retakes` as `repeats` says, and take every other future
 
 A Stet program adds this folder with `stet add DIR college/aid_standing`, and then writes `import college/aid_standing`, as [test/caller.sh](test/caller.sh) does. [aid_standing.stet](aid_standing.stet) lists what it can use. The library does no input or output.
 
-`assess(policy, student)` takes a `Policy` (src/policy.stet) and a `Student` (src/records.stet). It returns the standing, a review of each term and next term's needs, as data, or fails with `NothingToResolve` or `ListedTwice`, which name the term and the course, or with `InvalidRetakes`. `parse` reads the JSON, and `render` writes the text.
+`assess(policy, student)` takes a `Policy` (src/policy.stet) and a `Student` (src/records.stet). It returns the standing, a review of each term and next term's needs, as data, or fails with `NothingToResolve`, `ListedTwice` or `TransferredTwice`, which name the term and the course, or with `InvalidRetakes`. `parse` reads the JSON, and `render` writes the text.
 
 The assessment's `recovery` is `:proposed`, with a `plan` that's ready to approve and its `load`, or `:no_plan_fits`. Its `plan_forecast` has the load, the figures and the `shortfalls` from just meeting an approved plan for `terms` more terms. That's up to the first that would end in good standing, or else all that remain. Each is none where it doesn't apply.
 
@@ -92,12 +94,13 @@ Rules 7, 11, 12 and 16 look ahead, and cover only *planned terms*. Each of those
 14. A term off restores good standing exactly when the student is on warning or probation during it, it posts a late grade, and the record then meets every standard. Just those terms have the reason `:meets_after_late_grades`.
 15. Two accepted records that begin with the same terms get the same standings, reasons and figures for those, whatever late grades follow.
 16. If just meeting an approved plan would restore good standing in any of its remaining terms, `plan_forecast` has no shortfalls, and stops by that term. Just meeting it means planned terms with exactly its GPA and the fewest credits that meet it, to the hundredth. Real grades may not allow that: a GPA of 3.5 takes passing far more than 50%. So a plan can be called short even though everyone who meets it with letter grades recovers. Leaving out the "Just meeting the plan" lines is only tested.
+17. No accepted term has two transfers with credits for one course.
 
 And along the way:
 
 - Each review has its own term's name, appeal and course totals, the totals of the record up to then, and just the standards that those miss. The standing and the credits to earn, to go and to spare come from the last review, and the needs from that and the retakes.
 - The totals are as "How it counts" says, including how many credits each of a repeat's grades has in the GPA. No course weighs less in it than its largest attempt with a letter grade. A late grade goes to the course's oldest open incomplete with credits, or else its oldest without.
-- `assess` refuses a student exactly when a late grade has no open incomplete, a term lists a course twice with credits, or the retakes break a limit in "The input".
+- `assess` refuses a student exactly when a late grade has no open incomplete, a term lists a course twice with credits in its `courses` or in its `transfers`, or the retakes break a limit in "The input".
 - The reason given for a standing is true of that term. Which of a plan's targets a term missed is worked out correctly, but listing them in the report is only tested.
 - An appeal that's denied or not needed changes nothing, and only another approved plan replaces a plan.
 - A student in good standing who can still finish keeps aid for the next term. A term off changes no standing, unless an appeal is approved for it, the limit can't be kept, or rule 14 applies.

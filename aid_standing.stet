@@ -21,7 +21,7 @@ import ./src/units
 
 // Returns the standing, a review of each term, next term's needs, and any proposal or forecast.
 pub fn assess(policy: Policy, student: Student) -> Assessment
-    fails NothingToResolve | ListedTwice | InvalidRetakes {
+    fails NothingToResolve | ListedTwice | TransferredTwice | InvalidRetakes {
   // A record is refused only for a late grade that has no incomplete to go to, for a course that's
   // listed twice with credits in a term's courses or in its transfers, or for retakes that aren't
   // allowed.
@@ -74,6 +74,7 @@ pub type Proposal = recovery.Proposal
 pub type Forecast = forecast.Forecast
 pub type NothingToResolve = history.NothingToResolve
 pub type ListedTwice = history.ListedTwice
+pub type TransferredTwice = history.TransferredTwice
 pub type InvalidRetakes = retakes.InvalidRetakes
 pub type RetakeFault = retakes.RetakeFault
 

@@ -2,7 +2,8 @@
 import ./entries { are_totals_of }
 import ./policy { Policy, Standard }
 import ./posting {
-  can_post, can_resolve, entries_for, given_in, lists_each_once, record_of, with_late_grades,
+  can_post, can_resolve, entries_for, given_in, lists_each_once, record_of, transferred,
+  transfers_each_once, with_late_grades,
 }
 import ./records { Term }
 import ./repeats { add_up }
@@ -44,6 +45,13 @@ pub data ListedTwice { term: Text, course: Text }
 
 pub ListedTwice is Shown {
   fn text(self) -> LogLine { "term {@term} lists {@course} twice with credits" }
+}
+
+// They may be two courses with one name, or one that was exported twice.
+pub data TransferredTwice { term: Text, course: Text }
+
+pub TransferredTwice is Shown {
+  fn text(self) -> LogLine { "term {@term} has two transfers of {@course} with credits" }
 }
 
 pub fn TermReview.studied(self) -> Bool { @term.attempted > 0 }
@@ -118,7 +126,9 @@ pub fn replay(policy: Policy, terms: [Term]) -> History {
 
 fn post(edit transcript: Transcript, term: Term) {
   claim succeeds
-    == (can_resolve(old transcript.entries, term.resolved) and lists_each_once(term.courses))
+    == (can_resolve(old transcript.entries, term.resolved)
+      and transfers_each_once(term.transfers)
+      and lists_each_once(term.courses))
   claim if succeeds {
     transcript.entries == with_late_grades(old transcript.entries, term.resolved) + given_in(term)
   }
@@ -131,11 +141,32 @@ fn post(edit transcript: Transcript, term: Term) {
     }
   }
 
-  for transfer in term.transfers {
-    transcript.add(course_key(transfer.course), Attempt { credits: transfer.credits, grade: :pass })
+  post_transfers(edit transcript, term)
+  post_courses(edit transcript, term)
+}
+
+fn post_transfers(edit transcript: Transcript, term: Term) {
+  claim succeeds == transfers_each_once(term.transfers)
+  claim if succeeds {
+    transcript.entries == old transcript.entries + transferred(term.transfers)
   }
 
-  post_courses(edit transcript, term)
+  var with_credits = Set<CourseKey>()
+  for at, moved in term.transfers {
+    invariant transcript.entries == old transcript.entries + transferred(term.transfers[..at])
+    invariant transfers_each_once(term.transfers[..at])
+    invariant every key: CourseKey {
+      with_credits.has(key)
+        == term.transfers[..at].any(row => row.credits > 0 and course_key(row.course) == key)
+    }
+
+    course = course_key(moved.course)
+    if moved.credits > 0 and not with_credits.add(course) {
+      fail TransferredTwice { term: term.name, course: moved.course }
+    }
+
+    transcript.add(course, Attempt { credits: moved.credits, grade: :pass })
+  }
 }
 
 fn post_courses(edit transcript: Transcript, term: Term) {

@@ -1,8 +1,9 @@
 import ./grades { Grade }
-import ./records { CourseResult, Resolution, Transfer }
+import ./records { CourseResult, Name, Resolution, Transfer }
 import ./repeats { RepeatRule }
 import ./samples { term_of, term_with, usual }
 import ./standing { Plan }
+import ./units { GivenCredits }
 
 fn reasons(terms: [Term], policy: Policy = usual) -> List<Reason> {
   replay(policy, terms).reviews.map(reviewed => reviewed.reason)
@@ -149,6 +150,33 @@ test "a transfer and a row with no credits may share a course's name" {
   reviews = replay(usual, [fall]).reviews
   overall = reviews[0].overall
   expect (reviews[0].after, overall.attempted, overall.earned, overall.gpa()) == (:warning, 6, 3, 3)
+}
+
+fn transfers_of(rows: [(Name, GivenCredits)]) -> List<Transfer> {
+  rows.map(((course, credits)) => Transfer { course, credits })
+}
+
+test "a term's transfers with credits need different names" {
+  var fall = term_of("Fall", [("ART", :a)])
+  fall.transfers = transfers_of([("ELECTIVE", 3), ("HIS", 3), ("elective ", 0.01)])
+  expect replay(usual, [fall]) fails TransferredTwice { term: "Fall", course: "elective " }
+
+  fall.transfers = transfers_of([("ELECTIVE 1", 3), ("ELECTIVE 2", 3), ("ELECTIVE 3", 3)])
+  reviews = replay(usual, [fall]).reviews
+  overall = reviews[0].overall
+  expect (reviews[0].after, overall.earned, overall.attempted) == (:good, 12, 12)
+}
+
+test "a transfer may share its name with one that has no credits, or is in another term" {
+  fall = Term {
+    ..term_of("Fall", [("ART", :a)]),
+    transfers: transfers_of([("ART", 3), ("HIS", 6), ("HIS", 0)]),
+  }
+
+  spring = Term { name: "Spring", transfers: transfers_of([("HIS", 6)]) }
+  reviews = replay(usual, [fall, spring]).reviews
+  expect (reviews[0].overall.earned, reviews[0].overall.attempted) == (9, 12)
+  expect (reviews[1].overall.earned, reviews[1].overall.attempted) == (9, 18)
 }
 
 test "a term of withdrawals restores a suspended student who then meets every standard" {

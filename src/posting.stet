@@ -1,6 +1,6 @@
 // What the claims mean by posting a student's terms to a list of entries. None of this runs.
 import ./entries { Entry, open_at, with_late_grade, late_grade_adds_no_attempt }
-import ./records { CourseResult, Resolution, Term }
+import ./records { CourseResult, Resolution, Term, Transfer }
 import ./totals { Attempt }
 import ./transcript { CourseKey, course_key }
 
@@ -10,12 +10,16 @@ pub spec fn record_of(terms: [Term]) -> [Entry] {
   with_late_grades(record_of(terms[..terms.size - 1]), last.resolved) + given_in(last)
 }
 
-// A transfer is a pass with no letter grade.
 pub spec fn given_in(term: Term) -> [Entry] {
-  term.transfers.map(moved => Entry {
+  transferred(term.transfers) + entries_for(term.courses)
+}
+
+// A transfer is a pass with no letter grade.
+pub spec fn transferred(rows: [Transfer]) -> [Entry] {
+  rows.map(moved => Entry {
     course: course_key(moved.course),
     attempt: Attempt { credits: moved.credits, grade: :pass },
-  }) + entries_for(term.courses)
+  })
 }
 
 pub spec fn entries_for(rows: [CourseResult]) -> [Entry] {
@@ -53,12 +57,12 @@ pub spec fn lists_each_once(rows: [CourseResult]) -> Bool {
 }
 
 // The same, of a term's transfers.
-pub spec fn transfers_each_once(term: Term) -> Bool {
-  every later in 0..term.transfers.size {
+pub spec fn transfers_each_once(rows: [Transfer]) -> Bool {
+  every later in 0..rows.size {
     every at in 0..later {
-      term.transfers[at].credits == 0
-        or term.transfers[later].credits == 0
-        or course_key(term.transfers[at].course) != course_key(term.transfers[later].course)
+      rows[at].credits == 0
+        or rows[later].credits == 0
+        or course_key(rows[at].course) != course_key(rows[later].course)
     }
   }
 }
@@ -66,7 +70,7 @@ pub spec fn transfers_each_once(term: Term) -> Bool {
 pub spec fn can_post(terms: [Term]) -> Bool {
   every at in 0..terms.size {
     can_resolve(record_of(terms[..at]), terms[at].resolved)
-      and transfers_each_once(terms[at])
+      and transfers_each_once(terms[at].transfers)
       and lists_each_once(terms[at].courses)
   }
 }
