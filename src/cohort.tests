@@ -79,6 +79,14 @@ test "an unknown grade or field, or a blank name, is refused" {
   expect refusal("ann", " ") == `"students[0].id": can't be blank`
 }
 
+test "an id, a term name or a course with nothing visible is refused as blank" {
+  blank = each(`"\u0000"`, `"\u00ad"`, `" \u200e\u009f"`)
+  expect refusal(`"ann"`, blank) == `"students[0].id": can't be blank`
+  expect refusal(`"one"`, blank) == `"students[0].terms[0].name": can't be blank`
+  expect refusal(`"A"`, blank) == `"students[0].terms[0].courses[0].course": can't be blank`
+  expect refusal(`"T"`, blank) == `"students[0].terms[1].transfers[0].course": can't be blank`
+}
+
 test "a damaged file is read or refused, and never crashes" (position: u16, new_byte: u8?) {
   var source = copy sample.bytes
   at = Int(position) % source.size

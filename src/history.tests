@@ -210,3 +210,26 @@ test "late grades are posted in the order listed" {
 
   expect replay(usual, [fall, spring]).reviews[1].overall.gpa() == first.value
 }
+
+test "a control character in its name doesn't let a repeat earn its credits again" {
+  spelling = Name(each("ART\u{0}", "A\u{1f}RT", "ART\u{7f}", "ART\u{9f}"))
+  reviews = replay(usual, [
+    term_with("Fall", [("ART", 6, :b), ("BIO", 3, :withdrawn)]),
+    term_with("Spring", [(spelling, 6, :b)]),
+  ]).reviews
+
+  spring = reviews[1]
+  expect (spring.after, spring.overall.earned, spring.overall.attempted) == (:suspended, 6, 15)
+}
+
+test "a control character doesn't keep a late grade from its incomplete" {
+  summer = Term { name: "Summer", resolved: [Resolution { course: "ART\u{0}", grade: :b }] }
+  reviews = replay(usual, [term_with("Fall", [("ART", 6, :incomplete)]), summer]).reviews
+  overall = reviews[1].overall
+  expect (reviews[1].after, overall.gpa(), overall.completion()) == (:good, 3, 100)
+}
+
+test "a control character doesn't hide a course that's listed twice" {
+  fall = term_with("Fall", [("ART", 6, :b), ("ART\u{0}", 6, :b)])
+  expect replay(usual, [fall]) fails ListedTwice { term: "Fall", course: "ART\u{0}" }
+}
