@@ -6,7 +6,7 @@ import ./history { TermReview }
 import ./needs { Needs }
 import ./policy { Policy, RecoveryLimits, Standard }
 import ./progress { Assessment, assess }
-import ./records { CourseResult, Resolution, Retake, Student, Term, Transfer }
+import ./records { CourseResult, Name, Resolution, Retake, Student, Term, Transfer }
 import ./recovery { Proposal, Recovery }
 import ./repeats { RepeatRule }
 import ./report { render }
@@ -631,6 +631,36 @@ fn draw_student(edit rng: Rng, count: Int) -> (Student, Model) {
 
   student.next_load = Load(load)
   (student, model)
+}
+
+// The name, with spaces and invisible characters anywhere in it.
+fn draw_padding(edit rng: Rng, name: Name) -> Name {
+  unseen = " \t\n\u{0}\u{1a}\u{7f}\u{85}\u{9f}\u{a0}\u{ad}\u{200b}\u{feff}\u{e0001}".char_list()
+  var characters = name.char_list()
+  for _ in 0..rng.below(4) {
+    at = rng.below(characters.size + 1)
+    characters.insert(at, pick(edit rng, unseen))
+  }
+
+  Name(characters.map(character => "{character}").join(""))
+}
+
+test "spaces and invisible characters in any of a record's course names change no assessment" {
+  set_time_limit(120s)
+  for seed in 0..1000 {
+    var rng = random.new(seed)
+    policy = draw_policy(edit rng)
+    var student = draw_student(edit rng, 8).0
+    plain = assess(policy, student)
+    for edit term in student.terms {
+      for edit row in term.courses { row.course = draw_padding(edit rng, row.course) }
+      for edit row in term.transfers { row.course = draw_padding(edit rng, row.course) }
+      for edit row in term.resolved { row.course = draw_padding(edit rng, row.course) }
+    }
+
+    for edit row in student.next_retakes { row.course = draw_padding(edit rng, row.course) }
+    expect (seed, assess(policy, student)) == (seed, plain)
+  }
 }
 
 // Terms with one grade throughout. The first has the retakes, and the other courses are new.
