@@ -4,7 +4,7 @@
 - **Should late grades in a term off clear a suspension too?** The ticket on late grades makes no exception for a suspended student, but SPEC.md and rule 3 say that sitting out never clears a suspension, and the ticket doesn't withdraw that. So they stay suspended, with figures that meet every standard, until an appeal is approved or they end a term of study meeting the standards.
 
 ## Rules that must always hold
-1. A repeated course adds attempted credits every time, but earned credits only once.
+1. A repeated course adds attempted credits every time, but earned credits only once, whatever spacing or invisible characters its name has.
 2. A student never gets two warning terms in a row.
 3. Sitting out a term never clears a suspension.
 4. Someone on probation keeps aid while meeting the approved plan.
@@ -41,6 +41,7 @@
 - Failing a repeat never takes back earned credits.
 - A course whose credits differ between attempts earns its largest pass.
 - Course names match whatever their case, spacing and invisible characters, and a transfer of the same name is a repeat. A course that may earn credit again, such as an ensemble, needs a new name each time.
+- The invisible characters are the control characters, and those that Unicode calls default ignorable, such as a zero-width space or a soft hyphen. Any other character but a space counts, even one that a font leaves empty, such as a blank Braille pattern.
 - Next term's needs, a proposed plan and the check of an approved one all assume letter grades, new courses apart from `next_retakes`, and no late grades or transfers. To see what any other repeat or a late grade would do, replay it as another term.
 - If a student's retakes have several faults, the first course at fault is named, ahead of any fault in the load.
 - The results asked for are rounded up to a hundredth, so a term GPA of 2.455 may do where the report asks for 2.46.

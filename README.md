@@ -24,6 +24,8 @@ One JSON file has a program's `policy` and its `students`. Fields marked ? are o
 | appeal | `approved` (true or false), `plan`?. It goes on the first term that it applies to |
 | plan | `min_gpa`, `min_completion` and `min_credits`? (to pass), all for each term by itself, and `terms`? (how many it covers) |
 
+Course names match whatever their case, spacing and invisible characters, which include every control character. A course, id or term name with nothing visible is refused as blank.
+
 A term's `courses` can't have two rows for the same course that both have more than zero credits. Names match as they do for repeats, so a lab with credits needs its own name. A row with no credits, or a transfer, may share a course's name.
 
 Nor can a term's `transfers` have two such rows, so different transferred courses need different names, such as ELECTIVE 1 and ELECTIVE 2. That goes for different terms too, where nothing is refused: a transfer that shares its name with a course, or with another term's transfer, is a repeat.

@@ -6,6 +6,7 @@ import ./src/cohort
 import ./src/forecast
 import ./src/grades
 import ./src/history
+import ./src/names
 import ./src/needs
 import ./src/policy as policies
 import ./src/posting
@@ -54,7 +55,7 @@ pub type Attempt = totals.Attempt
 pub type Transfer = records.Transfer
 pub type Resolution = records.Resolution
 pub type Retake = records.Retake
-pub type Name = records.Name
+pub type Name = names.Name
 pub type Grade = grades.Grade
 pub type FinalGrade = records.FinalGrade
 pub type Appeal = standing.Appeal

@@ -1,5 +1,6 @@
 import ./grades { Grade }
-import ./records { CourseResult, Name, Resolution, Transfer }
+import ./names { Name }
+import ./records { CourseResult, Resolution, Transfer }
 import ./repeats { RepeatRule }
 import ./samples { term_of, term_with, usual }
 import ./standing { Plan }

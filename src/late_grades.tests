@@ -1,7 +1,8 @@
 // Follows late grades in a term off from the record to the report.
 import ./grades { Grade }
+import ./names { Name }
 import ./progress { Assessment, assess }
-import ./records { FinalGrade, Name, Resolution, Student, Term, Transfer }
+import ./records { FinalGrade, Resolution, Student, Term, Transfer }
 import ./report { render }
 import ./samples { recovering, term_with }
 import ./standing { Appeal, Plan, Reason, Standing }

@@ -3,10 +3,11 @@ import random { Rng }
 import ./forecast { Forecast }
 import ./grades { Grade }
 import ./history { TermReview }
+import ./names { Name }
 import ./needs { Needs }
 import ./policy { Policy, RecoveryLimits, Standard }
 import ./progress { Assessment, assess }
-import ./records { CourseResult, Name, Resolution, Retake, Student, Term, Transfer }
+import ./records { CourseResult, Resolution, Retake, Student, Term, Transfer }
 import ./recovery { Proposal, Recovery }
 import ./repeats { RepeatRule }
 import ./report { render }

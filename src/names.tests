@@ -1,5 +1,3 @@
-import unicode
-import ./records { Name }
 import ./transcript { course_key }
 
 test "of all characters, just the spaces, the controls and those that Unicode ignores are unseen" {

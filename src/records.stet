@@ -1,10 +1,10 @@
 // What the aid office has on file for a student.
 import ./grades { Grade }
+import ./names { Name }
 import ./standing { Appeal }
 import ./totals { Attempt }
 import ./units { Credits, GivenCredits, Load }
 
-pub type Name = Text where not it.is_blank(), "can't be blank"
 pub type FinalGrade = Grade where it is not :incomplete, "must be a final grade"
 
 pub data CourseResult { course: Name, credits: GivenCredits, grade: Grade }

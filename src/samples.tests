@@ -1,7 +1,8 @@
 // A policy and terms for the tests of several modules.
 import ./grades { Grade }
+import ./names { Name }
 import ./policy { Policy, RecoveryLimits }
-import ./records { CourseResult, Name, Retake, Student, Term }
+import ./records { CourseResult, Retake, Student, Term }
 import ./standing { Plan }
 import ./units { GivenCredits, Gpa, Load }
 

@@ -4,6 +4,7 @@ import ./entries {
   Entry, are_totals_of, attempts_in, by_course, courses_in, open_at, adding_changes_one_course,
   late_grade_changes_one_course, late_grade_adds_no_attempt, with_late_grade,
 }
+import ./names { visible_part }
 import ./records { FinalGrade }
 import ./repeats { RepeatRule, course_totals, earned_once }
 import ./totals { Attempt, Totals }
@@ -12,15 +13,7 @@ import ./totals { Attempt, Totals }
 // "MATH 101" again.
 pub type CourseKey = distinct Text
 
-pub fn course_key(name: Str) -> CourseKey {
-  var visible = ""
-  for character in name.chars {
-    if character.is_space() or unicode.is_default_ignorable(character) { continue }
-    visible.push_char(character)
-  }
-
-  CourseKey(unicode.name_key(visible))
-}
+pub fn course_key(name: Str) -> CourseKey { CourseKey(unicode.name_key(visible_part(name))) }
 
 pub type Transcript {
   courses: Map<CourseKey, List<Attempt>>,
