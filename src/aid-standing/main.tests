@@ -83,6 +83,60 @@ test "two transfers of one course in a term exit with 1, and are called transfer
   })
 }
 
+// A term of one course with 12 credits. Its name is written as in JSON.
+fn term_named(name: Str, course: Str, grade: Str) -> Text {
+  `{"name": "NAME", "courses": [{"course": "COURSE", "credits": 12, "grade": "GRADE"}]}`
+    .replace("NAME", name)
+    .replace("COURSE", course)
+    .replace("GRADE", grade)
+}
+
+fn student_with(id: Str, terms: [Text]) -> Text {
+  `{"id": "` + id + `", "terms": [` + terms.join(",") + `]}`
+}
+
+test "a duplicate id exits with 1 and is named, whatever its spacing" with scenarios {
+  (second, shown) = each(("ann ", `"ann "`), ("ann", "ann"), (`ann\u200b`, "\"ann\u{200b}\""))
+  input = records_of(
+    student_with("ann", [term_named("Fall", "ART", "F")])
+      + ","
+      + student_with(second, [term_named("Spring", "BIO", "F")])
+  )
+
+  with_tool(() => {
+    expect run_command("", input: input) == CommandResult {
+      exit_code: 1,
+      stderr: "aid-standing: \"students\": has two students with the same id, ann and {shown}\n",
+    }
+  })
+}
+
+test "a duplicate term exits with 1 and is named, whatever its spacing" with scenarios {
+  (second, shown) = each(("Fall ", `"Fall "`), ("Fall", "Fall"), (`Fall\u0000`, `"Fall\x00"`))
+  input = records_of(
+    student_with("ann", [])
+      + ","
+      + student_with("bo", [term_named("Fall", "ART", "A"), term_named(second, "ART", "A")])
+  )
+
+  with_tool(() => {
+    expect run_command("", input: input) == CommandResult {
+      exit_code: 1,
+      stderr: "aid-standing: \"students[1]\": student bo has two terms with the same name, "
+        + "Fall and {shown}\n",
+    }
+  })
+}
+
+test "ids and term names that differ in case aren't duplicates" with scenarios {
+  terms = [term_named("Fall", "ART", "A"), term_named("fall", "BIO", "A")]
+  input = records_of(student_with("ann", terms) + "," + student_with("Ann", terms))
+  with_tool(() => {
+    ended = run_command("", input: input)
+    expect (ended.exit_code, ended.stdout.count("nn: good standing")) == (0, 2)
+  })
+}
+
 test "retakes that aren't allowed exit with 1, naming the student and the course" with scenarios {
   (load, courses, message) = each(
     ("6", "ENG", "next_retakes lists ENG, which has a pass or a transfer"),
