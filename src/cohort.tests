@@ -1,5 +1,7 @@
+import random
+import ./names { Name }
 import ./records { Resolution, Retake, Term, Transfer }
-import ./samples { term_of, usual }
+import ./samples { draw_padding, term_of, usual }
 import ./standing { Plan }
 
 const sample = `{"policy": {"min_gpa": 2.0, "min_completion": 67,`
@@ -71,6 +73,29 @@ test "a record that contradicts itself is refused" {
   expect refusal("bo", "ann") == `"students": has two students with the same id`
   expect refusal("true", "false").ends_with("can't have a plan unless it's approved")
   expect refusal("B-", "I").ends_with("must be a final grade")
+}
+
+test "ids or term names are refused just when two were alike before they were padded" {
+  plain: List<Name> = ["ann", "Ann", "nan", "an", "a-nn", "ánn", "Fall2026", "Fall2027"]
+  var refused = 0
+  for seed in 0..500 {
+    var rng = random.new(seed)
+    drawn = List.filled_by(seed % 6, _ => plain[rng.below(plain.size)])
+    quoted = drawn.map(name => json.quote(draw_padding(edit rng, name)))
+    as_ids = quoted.map(id => `{"terms": [], "id": ` + id + `},`).join("")
+    as_terms = quoted.map(name => `{"name": ` + name + `}`).join(",")
+    for_ids = refusal(`{"id": "ann"`, as_ids + `{"id": "cy"`)
+    for_terms = refusal("[]", "[{as_terms}]")
+    if Set.of(drawn).size == drawn.size {
+      expect (seed, for_ids, for_terms) == (seed, "accepted", "accepted")
+    } else {
+      expect for_ids.contains("has two students with the same id")
+      expect for_terms.contains("student bo has two terms with the same name")
+      refused += 1
+    }
+  }
+
+  expect refused > 100
 }
 
 test "an unknown grade or field, or a blank name, is refused" {

@@ -3,7 +3,6 @@ import random { Rng }
 import ./forecast { Forecast }
 import ./grades { Grade }
 import ./history { TermReview }
-import ./names { Name }
 import ./needs { Needs }
 import ./policy { Policy, RecoveryLimits, Standard }
 import ./progress { Assessment, assess }
@@ -11,6 +10,7 @@ import ./records { CourseResult, Resolution, Retake, Student, Term, Transfer }
 import ./recovery { Proposal, Recovery }
 import ./repeats { RepeatRule }
 import ./report { render }
+import ./samples { draw_padding }
 import ./standing { Appeal, Plan, Reason, Standing }
 import ./totals { Totals }
 import ./units { Credits, Gpa, GradePoints, Load, Percent }
@@ -632,18 +632,6 @@ fn draw_student(edit rng: Rng, count: Int) -> (Student, Model) {
 
   student.next_load = Load(load)
   (student, model)
-}
-
-// The name, with spaces and invisible characters anywhere in it.
-fn draw_padding(edit rng: Rng, name: Name) -> Name {
-  unseen = " \t\n\u{0}\u{1a}\u{7f}\u{85}\u{9f}\u{a0}\u{ad}\u{200b}\u{feff}\u{e0001}".char_list()
-  var characters = name.char_list()
-  for _ in 0..rng.below(4) {
-    at = rng.below(characters.size + 1)
-    characters.insert(at, pick(edit rng, unseen))
-  }
-
-  Name(characters.map(character => "{character}").join(""))
 }
 
 test "spaces and invisible characters in any of a record's course names change no assessment" {

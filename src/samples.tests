@@ -1,4 +1,5 @@
-// A policy and terms for the tests of several modules.
+// A policy, terms and names for the tests of several modules.
+import random { Rng }
 import ./grades { Grade }
 import ./names { Name }
 import ./policy { Policy, RecoveryLimits }
@@ -70,4 +71,16 @@ pub const warned = Student {
 pub const withdrew = Student {
   id: "ann",
   terms: [term_with("Fall", [("ART", 6, :a), ("BIO", 6, :withdrawn)])],
+}
+
+// The name, with spaces and invisible characters anywhere in it.
+pub fn draw_padding(edit rng: Rng, name: Name) -> Name {
+  unseen = " \t\n\u{0}\u{1a}\u{7f}\u{85}\u{9f}\u{a0}\u{ad}\u{200b}\u{feff}\u{e0001}".char_list()
+  var characters = name.char_list()
+  for _ in 0..rng.below(4) {
+    at = rng.below(characters.size + 1)
+    characters.insert(at, unseen[rng.below(unseen.size)])
+  }
+
+  Name(characters.map(character => "{character}").join(""))
 }
