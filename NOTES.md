@@ -51,4 +51,5 @@
 - That check stops at the first term that would end in good standing, or else at the plan's last, even if the program's credits would be earned sooner. Its load is chosen for all of the plan's remaining terms, wherever it stops.
 - Whether a student can finish within the limit goes by credits alone, and not by whether their GPA can recover.
 - Earning all of the program's credits doesn't end aid by itself. A student who has them all and is past the limit is told that it was exceeded, and not that finishing is impossible.
-- Numbers have at most two decimal places, and a number of credits is from 0 to 10,000. Two students with one id, or two of a student's terms with one name, are refused. Those are compared exactly as they're spelled.
+- Numbers have at most two decimal places, and a number of credits is from 0 to 10,000.
+- Spacing inside an id or a term name is ignored too, so "Fall 2026" and "Fall2026" are duplicates. An accented letter that's typed as one character in one and as two in the other does tell them apart, though it doesn't make a different course.

@@ -26,6 +26,8 @@ One JSON file has a program's `policy` and its `students`. Fields marked ? are o
 
 Course names match whatever their case, spacing and invisible characters, which include every control character. A course, id or term name with nothing visible is refused as blank.
 
+Two ids, or two of a student's term names, are refused as duplicates if they differ in nothing but spacing and invisible characters. Case tells them apart. The message gives both, and the student's id for two terms.
+
 A term's `courses` can't have two rows for the same course that both have more than zero credits. Names match as they do for repeats, so a lab with credits needs its own name. A row with no credits, or a transfer, may share a course's name.
 
 Nor can a term's `transfers` have two such rows, so different transferred courses need different names, such as ELECTIVE 1 and ELECTIVE 2. That goes for different terms too, where nothing is refused: a transfer that shares its name with a course, or with another term's transfer, is a repeat.

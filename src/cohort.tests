@@ -69,10 +69,16 @@ test "a number that's out of range is refused, and never rounded" {
 
 test "a record that contradicts itself is refused" {
   expect refusal("180", "119") == `"policy": credit_limit can't be less than program_credits`
-  expect refusal("two", "one") == `"students[0]": has two terms with the same name`
-  expect refusal("bo", "ann") == `"students": has two students with the same id`
+  expect refusal("two", "one")
+    == `"students[0]": student ann has two terms with the same name, one and one`
+  expect refusal("bo", "ann") == `"students": has two students with the same id, ann and ann`
   expect refusal("true", "false").ends_with("can't have a plan unless it's approved")
   expect refusal("B-", "I").ends_with("must be a final grade")
+}
+
+test "a caller is given the path of a duplicate" {
+  expect parse(sample.replace("two", "one")) fails json.Error { path: "students[0]", .. }
+  expect parse(sample.replace("bo", "ann")) fails json.Error { path: "students", .. }
 }
 
 test "ids or term names are refused just when two were alike before they were padded" {

@@ -13,6 +13,17 @@ pub fn visible_part(name: Str) -> Text {
   visible
 }
 
+// The first two names that differ in nothing but spacing and invisible characters, if any do.
+pub fn first_duplicates(names: [Name]) -> (Name, Name)? {
+  var seen_at = Map<Text, Size>()
+  for at, name in names {
+    earliest = seen_at.get_or_insert(visible_part(name), at)
+    if earliest < at { return (names[earliest], name) }
+  }
+
+  none
+}
+
 fn is_visible(character: Char) -> Bool {
   not character.is_space()
     and unicode.category(character) is not :control

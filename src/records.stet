@@ -1,6 +1,6 @@
 // What the aid office has on file for a student.
 import ./grades { Grade }
-import ./names { Name }
+import ./names { Name, first_duplicates }
 import ./standing { Appeal }
 import ./totals { Attempt }
 import ./units { Credits, GivenCredits, Load }
@@ -29,7 +29,7 @@ pub data Student {
   terms: List<Term>,  // The oldest is first.
   next_load: Load? = none,
   next_retakes: List<Retake> = [],
-} where are_distinct(terms.map(term => term.name)), "has two terms with the same name"
+} where first_duplicates(terms.map(term => term.name)) is none, "has two terms with the same name"
 
 pub fn Student.retaken_credits(self) -> Credits { @next_retakes.sum(retake => retake.credits) }
 
@@ -47,5 +47,3 @@ pub spec fn Term.given_units(self) -> Int {
 pub spec fn Term.is_off(self) -> Bool {
   every taken in @courses { taken.credits == 0 }
 }
-
-pub fn are_distinct(names: [Name]) -> Bool { Set.of(names).size == names.size }
