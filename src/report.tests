@@ -5,6 +5,7 @@ import ./samples {
   back_on, modest_plan, on_long_plan, recovering, retaking, short_program, suspended, term_of,
   term_with, usual, warned,
 }
+import ./names { Name }
 
 const plan = Plan { min_gpa: 2.5, min_completion: 75, min_credits: 6, terms: 3 }
 
@@ -248,6 +249,35 @@ test "a recovery plan, or the lack of one, ends a report that's otherwise the sa
       + "    Credits to pass: at least 11.4\n"
   expect report_for(suspended, recovering(max_terms: 2))
     == plain + "  No recovery plan fits the policy on this load\n"
+}
+
+test "a proposal rules out a late grade, since beating it isn't enough after one" {
+  terms = [
+    term_with("Fall", [("ART", 9, :d), ("BIO", 3, :incomplete)]),
+    term_with("Spring", [("CHEM", 12, :c)]),
+  ]
+  autumn = Term {
+    ..term_with("Autumn", [("ENG", 12, :b)]),
+    resolved: [Resolution { course: "BIO", grade: :f }],
+  }
+
+  later = assess(recovering(), Student { id: "ann", terms: terms + [autumn] })
+  expect (later.standing, later.terms[2].overall.gpa()) == (:suspended, 1.91)
+
+  expect report_on(terms, recovering()).lines().last_items(6) == [
+    "    These assume no late grades and no transfers",
+    "  Shortest recovery plan: 1 term of 12 credits, all with letter grades",
+    "    Term GPA: at least 2.75",
+    "    Term completion: at least 67%",
+    "    Credits to pass: at least 8.04",
+    "    These assume no late grades and no transfers",
+  ]
+}
+
+test "nothing follows the line that says no plan fits" {
+  terms = List.filled_by(5, at => term_with(Name("{at}"), [(Name("C{at}"), 12, :d)]))
+  expect report_on(terms, recovering())
+    .ends_with("  No recovery plan fits the policy on this load\n")
 }
 
 test "a recovery plan of one term says so" {
