@@ -811,6 +811,33 @@ test "the proposals for 3,000 random students agree with the model" {
   expect several_terms > 100 and with_retakes > 100 and unfit > 100
 }
 
+test "a proposal's targets are enough, whatever else happens that its own lines don't rule out" {
+  set_time_limit(120s)
+  var tried = 0
+  for seed in 0..2000 {
+    var rng = random.new(seed), policy = draw_policy(edit rng)
+    (student, model) = draw_student(edit rng, seed % 8)
+    policy.recovery = draw_limits(edit rng, policy.min_gpa)
+    now = assess(policy, student)
+    some(:proposed(proposal)) = now.recovery else continue
+
+    count = proposal.plan.terms else panic("a proposed plan has a number of terms")
+    enough =
+      letter_values.partition_point(value => value == 0 or value < proposal.plan.min_gpa.units)
+    var future = future_terms(student, count, proposal.load, letters[enough])
+    lines = render(policy, now).cut_text("Shortest recovery plan").1 else panic("it's reported")
+    other = draw_term(edit rng, student.terms.size, model.rows)
+    if not lines.contains("no late grades") { future[0].resolved = other.resolved }
+    if not lines.contains("no transfers") { future[0].transfers = other.transfers }
+
+    later = assess(policy, Student { id: "s", terms: student.terms + future })
+    expect (seed, later.standing) == (seed, :good)
+    tried += 1
+  }
+
+  expect tried > 200
+}
+
 fn Model.forecast(self, policy: Policy, student: Student, standing: Standing) -> Forecast? {
   :probation(some(plan)) = standing else return none
   count = try plan.terms
