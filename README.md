@@ -60,7 +60,7 @@ If an approved appeal neither lifts a suspension nor gives a plan to a student o
 
 ## Looking ahead
 
-All of these count `next_retakes` as `repeats` says, and take every other future credit as a new course. They assume letter grades, and no late grades or transfers. The load is `next_load`. Without one it's `usual_load`, or each term's share of the room under the limit, if that's less but above zero.
+All of these count `next_retakes` as `repeats` says, and take every other future credit as a new course. They assume letter grades, and no late grades or transfers, which the report says under both the needs and a proposal. The load is `next_load`. Without one it's `usual_load`, or each term's share of the room under the limit, if that's less but above zero.
 
 - **Next term's needs** are the least results that meet the standards in one term.
 - **The shortest recovery plan** is proposed if the policy has `recovery`, to each student who isn't in good standing or whose record misses a standard. It has the fewest terms that `max_gpa` and `max_terms` allow, or else the report says that none fits. Its targets are the least that end it meeting the standards, but never less than the policy's own minimums.

@@ -30,6 +30,7 @@ ann: probation, eligible for aid next term
     Term GPA: at least 2.03
     Term completion: at least 92.75%
     Credits to pass: at least 7.42
+    These assume no late grades and no transfers
 
 bo: suspension, not eligible for aid next term
   Term       Appeal  Aid  Attempted  Earned  GPA  Completion  Ended in

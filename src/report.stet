@@ -161,6 +161,9 @@ fn plan_shortfalls(policy: Policy, forecast: Forecast) -> Text {
   indented(lines)
 }
 
+// A late grade or a transfer changes the totals that the results asked for start from.
+const assumptions = "These assume no late grades and no transfers"
+
 fn needed_results(needs: Needs) -> Text {
   load = if needs.retaken > 0 {
     "{credits(needs.load)} credits, {credits(needs.retaken)} of them retaken"
@@ -169,11 +172,10 @@ fn needed_results(needs: Needs) -> Text {
   }
 
   // A W or a P would leave fewer credits to raise the GPA with, so the same figures might not do.
-  // Nor might they after a late grade or a transfer, which change the totals that they start from.
   "To meet the standards next term, on a load of {load}, all with letter grades:\n" + indented([
     "Term GPA: {at_least(needs.term_gpa?.text())}",
     "Credits to pass: {at_least(needs.credits_to_pass.map(amount => credits(amount)))}",
-    "These assume no late grades and no transfers",
+    assumptions,
   ])
 }
 
@@ -186,6 +188,7 @@ fn recovery_plan(recovery: Recovery) -> Text {
     "Term GPA: at least {plan.min_gpa}",
     "Term completion: at least {percent(plan.min_completion)}",
     "Credits to pass: at least {credits(plan.min_credits)}",
+    assumptions,
   ])
 }
 

@@ -1,11 +1,11 @@
 import ./grades { Grade }
+import ./names { Name }
 import ./progress { assess }
 import ./records { Resolution, Student, Term }
 import ./samples {
   back_on, modest_plan, on_long_plan, recovering, retaking, short_program, suspended, term_of,
   term_with, usual, warned,
 }
-import ./names { Name }
 
 const plan = Plan { min_gpa: 2.5, min_completion: 75, min_credits: 6, terms: 3 }
 
@@ -247,6 +247,7 @@ test "a recovery plan, or the lack of one, ends a report that's otherwise the sa
       + "    Term GPA: at least 3.00\n"
       + "    Term completion: at least 95%\n"
       + "    Credits to pass: at least 11.4\n"
+      + "    These assume no late grades and no transfers\n"
   expect report_for(suspended, recovering(max_terms: 2))
     == plain + "  No recovery plan fits the policy on this load\n"
 }
@@ -306,6 +307,7 @@ test "a plan that would end short says so after its targets" {
         Term GPA: at least 3.00
         Term completion: at least 92.5%
         Credits to pass: at least 11.1
+        These assume no late grades and no transfers
 
     """
 }
