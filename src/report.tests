@@ -281,6 +281,68 @@ test "nothing follows the line that says no plan fits" {
     .ends_with("  No recovery plan fits the policy on this load\n")
 }
 
+// The report from its proposal's number of terms on.
+fn proposal_for(student: Student, policy: Policy = recovering()) -> Text {
+  report_for(student, policy).cut_text("Shortest recovery plan: ").1 else panic("a plan fits")
+}
+
+const assumes = "    These assume no late grades and no transfers\n"
+
+fn loses_aid(length: Str) -> Text {
+  "{assumes}    Just meeting it loses aid after {length}, unless an appeal is then approved\n"
+}
+
+test "a student on warning is told if their proposal outlasts their aid" {
+  policy = Policy { ..recovering(), min_completion: 60 }
+  failed = Student { id: "ann", terms: [term_with("Fall", [("ART", 12, :f)])] }
+  expect proposal_for(failed, policy) == """
+    2 terms of 12 credits, all with letter grades
+        Term GPA: at least 3.00
+        Term completion: at least 90%
+        Credits to pass: at least 10.8
+        These assume no late grades and no transfers
+        Just meeting it loses aid after 1 term, unless an appeal is then approved
+
+    """
+
+  halfway = failed.terms + [term_with("Spring", [("BIO", 12, :b)])]
+  expect report_on(halfway, policy).starts_with("ann: suspension")
+
+  short = proposal_for(Student { id: "ann", terms: [term_with("Fall", [("ART", 12, :d)])] }, policy)
+  expect short.starts_with("1 term ") and short.contains("GPA: at least 3.00")
+  expect short.ends_with(assumes)
+}
+
+test "a student in good standing is told if their proposal takes more than two terms" {
+  terms = [
+    term_with("Fall", [("ART", 12, :c), ("BIO", 4, :incomplete)]),
+    Term { name: "Summer", resolved: [Resolution { course: "BIO", grade: :f }] },
+  ]
+  now = assess(usual, Student { id: "ann", terms })
+  expect (now.standing, now.terms[1].overall.gpa()) == (:good, 1.5)
+
+  long = proposal_for(Student { id: "ann", terms, next_load: 3 })
+  expect long.starts_with("3 terms ") and long.contains("GPA: at least 2.89")
+  expect long.ends_with(loses_aid("2 terms"))
+
+  short = proposal_for(Student { id: "ann", terms, next_load: 4 })
+  expect short.starts_with("2 terms ") and short.contains("GPA: at least 3.00")
+  expect short.ends_with(assumes)
+}
+
+test "after a suspension, a proposal says that it loses aid only on probation with no plan" {
+  appeal: Appeal? = each(none, :approved(none), :approved(Plan { min_gpa: 3, min_completion: 100 }))
+  var terms: List<Term> = [
+    term_with("Fall", [("ART", 12, :f)]),
+    term_with("Spring", [("BIO", 12, :c)]),
+  ]
+  if appeal is not none { terms.push(Term { name: "Summer", appeal }) }
+
+  proposal = proposal_for(Student { id: "ann", terms })
+  expect proposal.starts_with("2 terms ") and proposal.contains("GPA: at least 3.00")
+  expect proposal.ends_with(if appeal == :approved(none) { loses_aid("1 term") } else { assumes })
+}
+
 test "a recovery plan of one term says so" {
   expect report_for(retaking(warned, [("ART", 3), ("BIO", 3)]), recovering())
     .contains("  Shortest recovery plan: 1 term of 6 credits, all with letter grades\n")
