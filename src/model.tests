@@ -11,7 +11,7 @@ import ./recovery { Proposal, Recovery }
 import ./repeats { RepeatRule }
 import ./report { render }
 import ./samples { draw_padding }
-import ./standing { Appeal, Plan, Reason, Standing }
+import ./standing { Appeal, Plan, Reason, Standing, TermCount }
 import ./totals { Totals }
 import ./units { Credits, Gpa, GradePoints, Load, Percent }
 
@@ -746,6 +746,38 @@ fn Model.load(self, policy: Policy, student: Student, count: Int) -> Int {
     else if 0 < share < policy.usual_load.units { share } else { policy.usual_load.units }
 }
 
+// Follows a student with aid and no plan through the proposal, to the term that suspends them.
+fn Model.loses_aid_after(
+  self,
+  policy: Policy,
+  student: Student,
+  start: Standing,
+  proposal: Proposal,
+) -> TermCount? {
+  if start is :suspended | :probation(some(_)) { return none }
+
+  count = proposal.plan.terms else panic("a proposed plan has a number of terms")
+  load = proposal.load.units
+  gpa = proposal.plan.min_gpa.units
+  passed = proposal.plan.min_credits.units
+  own = Tally {
+    attempted: load,
+    earned: passed,
+    earnable: passed,
+    graded: load,
+    points: gpa * load,
+  }
+
+  var standing = start
+  for done in 1..=count {
+    missed = missed_standards(policy, @after_plan(policy, student, done, load, gpa, passed))
+    standing = decide(standing, own, missed, 0).0
+    if standing is :suspended { return done }
+  }
+
+  none
+}
+
 // Searches for each target, where the library works it out.
 fn Model.recovery(self, policy: Policy, limits: RecoveryLimits, student: Student) -> Recovery {
   for count in 1..=limits.max_terms {
@@ -836,6 +868,34 @@ test "a proposal's targets are enough, whatever else happens that its own lines 
   }
 
   expect tried > 200
+}
+
+test "a report says that just meeting its proposal loses aid exactly when the model loses it" {
+  set_time_limit(120s)
+  var outcomes = Map<(Standing, Int?), Int>()
+  for seed in 0..6000 {
+    var rng = random.new(seed), policy = draw_policy(edit rng)
+    if seed % 2 == 0 { policy.credit_limit = 180 }
+    policy.recovery = draw_limits(edit rng, policy.min_gpa)
+
+    // Only a term off leaves a student short in good standing, or on probation with no plan.
+    var (terms, model) = draw_record(edit rng, 1 + seed % 5)
+    off = Term { ..draw_term(edit rng, terms.size, model.rows), courses: [] }
+    model.begin(off)
+    var student = Student { id: "s", terms: terms + [off] }
+    if seed % 3 > 0 { student.next_load = Load(Credits.units(1 + rng.below(200))) }
+
+    now = assess(policy, student)
+    some(:proposed(proposal)) = now.recovery else continue
+    expected: Int? = model.loses_aid_after(policy, student, now.standing, proposal)
+    notice = render(policy, now).cut_text("Just meeting it loses aid after ").1
+    expect (seed, notice?.cut(' ').0.to_int()) == (seed, expected)
+    outcomes.increment((now.standing, expected))
+  }
+
+  for (standing, terms) in [(Standing.good, 2), (:warning, 1), (:probation(none), 1)] {
+    expect outcomes[(standing, terms)] > 10 and outcomes[(standing, none)] > 10
+  }
 }
 
 fn Model.forecast(self, policy: Policy, student: Student, standing: Standing) -> Forecast? {
