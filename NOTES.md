@@ -21,6 +21,7 @@
 15. A late grade never changes the standing of a term before the one that posts it.
 16. The report never says that a plan ends short if just meeting it would restore good standing.
 17. No accepted term has two transfers with credits for one course.
+18. For a student with aid and no approved plan, a proposal says that just meeting it loses aid exactly when it does.
 
 ## Other rules
 - A term with no credits of its own courses is a term off. A term of withdrawals is a term of study, so it restores a student who then meets every standard.
@@ -46,7 +47,7 @@
 - If a student's retakes have several faults, the first course at fault is named, ahead of any fault in the load.
 - The results asked for are rounded up to a hundredth, so a term GPA of 2.455 may do where the report asks for 2.46.
 - With no `next_load`, the needs are for `usual_load`, or for the room left under the limit if there's some and it's less.
-- A proposal always gives its credits to pass, even if they're 0. It doesn't say whether its terms have aid, which still takes an approved appeal after a suspension.
+- A proposal always gives its credits to pass, even if they're 0. For a student who's suspended or on an approved plan, it doesn't say whether its terms have aid. That still takes an approved appeal, or meeting that plan.
 - The check of an approved plan takes its targets as they are, even if no mix of grades would give exactly those. `max_terms` doesn't apply to it.
 - That check stops at the first term that would end in good standing, or else at the plan's last, even if the program's credits would be earned sooner. Its load is chosen for all of the plan's remaining terms, wherever it stops.
 - Whether a student can finish within the limit goes by credits alone, and not by whether their GPA can recover.

@@ -63,7 +63,7 @@ If an approved appeal neither lifts a suspension nor gives a plan to a student o
 All of these count `next_retakes` as `repeats` says, and take every other future credit as a new course. They assume letter grades, and no late grades or transfers, which the report says under both the needs and a proposal. The load is `next_load`. Without one it's `usual_load`, or each term's share of the room under the limit, if that's less but above zero.
 
 - **Next term's needs** are the least results that meet the standards in one term.
-- **The shortest recovery plan** is proposed if the policy has `recovery`, to each student who isn't in good standing or whose record misses a standard. It has the fewest terms that `max_gpa` and `max_terms` allow, or else the report says that none fits. Its targets are the least that end it meeting the standards, but never less than the policy's own minimums.
+- **The shortest recovery plan** is proposed if the policy has `recovery`, to each student who isn't in good standing or whose record misses a standard. It has the fewest terms that `max_gpa` and `max_terms` allow, or else the report says that none fits. Its targets are the least that end it meeting the standards, but never less than the policy's own minimums. While short of the standards, a student keeps aid for 1 more term of study on warning or on probation with no plan, and for 2 in good standing. If their proposal is longer than that, it says when just meeting it loses aid.
 - **An approved plan** with a number of terms is checked while the student is on probation, on a load of at least its `min_credits`. If just meeting it would end none of its remaining terms in good standing, the report says which standards the last would miss.
 
 [NOTES.md](NOTES.md) has the finer rules and the open questions.
@@ -74,7 +74,7 @@ A Stet program adds this folder with `stet add DIR college/aid_standing`, and th
 
 `assess(policy, student)` takes a `Policy` (src/policy.stet) and a `Student` (src/records.stet). It returns the standing, a review of each term and next term's needs, as data, or fails with `NothingToResolve`, `ListedTwice` or `TransferredTwice`, which name the term and the course, or with `InvalidRetakes`. `parse` reads the JSON, and `render` writes the text.
 
-The assessment's `recovery` is `:proposed`, with a `plan` that's ready to approve and its `load`, or `:no_plan_fits`. Its `plan_forecast` has the load, the figures and the `shortfalls` from just meeting an approved plan for `terms` more terms. That's up to the first that would end in good standing, or else all that remain. Each is none where it doesn't apply.
+The assessment's `recovery` is `:proposed`, with a `plan` that's ready to approve, its `load` and the number of terms that it `loses_aid_after`, or `:no_plan_fits`. Its `plan_forecast` has the load, the figures and the `shortfalls` from just meeting an approved plan for `terms` more terms. That's up to the first that would end in good standing, or else all that remain. Each is none where it doesn't apply.
 
 ## What's proved
 

@@ -779,7 +779,13 @@ fn Model.loses_aid_after(
 }
 
 // Searches for each target, where the library works it out.
-fn Model.recovery(self, policy: Policy, limits: RecoveryLimits, student: Student) -> Recovery {
+fn Model.recovery(
+  self,
+  policy: Policy,
+  limits: RecoveryLimits,
+  student: Student,
+  standing: Standing,
+) -> Recovery {
   for count in 1..=limits.max_terms {
     load = @load(policy, student, count)
     gpa = List
@@ -805,7 +811,9 @@ fn Model.recovery(self, policy: Policy, limits: RecoveryLimits, student: Student
       terms: count,
     }
 
-    return :proposed(Proposal { plan, load: Credits.units(load) })
+    var proposal = Proposal { plan, load: Credits.units(load) }
+    proposal.loses_aid_after = @loses_aid_after(policy, student, standing, proposal)
+    return :proposed(proposal)
   }
 
   :no_plan_fits
@@ -832,7 +840,7 @@ test "the proposals for 3,000 random students agree with the model" {
       continue
     }
 
-    expected = model.recovery(policy, limits, student)
+    expected = model.recovery(policy, limits, student, without.standing)
     expect (seed, assess(policy, student)) == (seed, Assessment { ..without, recovery: expected })
 
     if expected is :proposed(proposal) and proposal.plan.terms != 1 { several_terms += 1 }
@@ -880,7 +888,8 @@ test "a report says that just meeting its proposal loses aid exactly when the mo
 
     // Only a term off leaves a student short in good standing, or on probation with no plan.
     var (terms, model) = draw_record(edit rng, 1 + seed % 5)
-    off = Term { ..draw_term(edit rng, terms.size, model.rows), courses: [] }
+    var off = Term { ..draw_term(edit rng, terms.size, model.rows), courses: [] }
+    for edit late in off.resolved { late.grade = pick(edit rng, [late.grade, :f]) }
     model.begin(off)
     var student = Student { id: "s", terms: terms + [off] }
     if seed % 3 > 0 { student.next_load = Load(Credits.units(1 + rng.below(200))) }

@@ -53,7 +53,8 @@ pub spec fn Assessment.is_of(self, policy: Policy, student: Student) -> Bool {
 pub spec fn Assessment.has_recovery_for(self, policy: Policy, student: Student) -> Bool {
   limits = policy.recovery else return @recovery is none
   if @standing is :good and policy.is_satisfied_by(@overall()) { return @recovery is none }
-  @recovery is some(found) and found.is_shortest(policy, limits, @baseline, student.next_load)
+  @recovery is some(found)
+    and found.is_shortest(policy, limits, @baseline, student.next_load, @standing)
 }
 
 pub spec fn Assessment.has_forecast_for(self, policy: Policy, student: Student) -> Bool {
@@ -85,7 +86,7 @@ pub fn assess(policy: Policy, student: Student) -> Assessment {
     baseline,
     next_term: needs.next_term(policy, baseline, student.next_load, student.retaken_credits()),
     recovery: if is_behind and policy.recovery is some(limits) {
-      propose(policy, limits, baseline, student.next_load)
+      propose(policy, limits, baseline, student.next_load, standing)
     } else {
       none
     },

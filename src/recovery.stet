@@ -1,12 +1,19 @@
 // Proposes the shortest plan that brings a student back to the standards.
 import ./needs { credits_needed, gpa_needed, load_units, term_load }
 import ./policy { Policy, RecoveryLimits, Standard }
-import ./standing { Plan, TermCount }
+import ./standing { Plan, Standing, TermCount }
 import ./totals { Totals }
 import ./units { Gpa, Load, Percent, least_share }
 
 // A plan that's ready to approve, and the credits to take in each of its terms.
-pub data Proposal { plan: Plan, load: Load }
+pub data Proposal {
+  plan: Plan,
+  load: Load,
+
+  // If just meeting it would suspend a student who has aid and no approved plan, after how many of
+  // its terms.
+  loses_aid_after: TermCount? = none,
+}
 
 pub type Recovery = proposed(Proposal) | no_plan_fits
 
@@ -64,12 +71,14 @@ pub spec fn Recovery.is_shortest(
   limits: RecoveryLimits,
   baseline: Totals,
   planned: Load?,
+  standing: Standing,
 ) -> Bool {
   match self {
     :proposed(proposal) => proposal.plan.terms is some(terms)
       and terms <= limits.max_terms
       and proposal.plan.min_gpa <= limits.max_gpa
       and proposal.is_least(policy, baseline, planned, terms)
+      and proposal.loses_aid_after == terms_until_suspension(standing, terms)
       and every fewer in 1..terms {
         not can_fit(policy, limits.max_gpa, baseline, planned, fewer)
       }
@@ -84,18 +93,34 @@ pub fn propose(
   limits: RecoveryLimits,
   baseline: Totals,
   planned: Load?,
+  standing: Standing,
 ) -> Recovery {
-  claim result.is_shortest(policy, limits, baseline, planned)
+  claim result.is_shortest(policy, limits, baseline, planned, standing)
 
   // Every length is tried, since the credit limit can rule out a plan that's longer than one that
   // fits.
   for terms in 1..=limits.max_terms {
     if plan_over(policy, limits.max_gpa, baseline, planned, terms) is some(proposal) {
-      return :proposed(proposal)
+      return :proposed(Proposal {
+        ..proposal,
+        loses_aid_after: terms_until_suspension(standing, terms),
+      })
     }
   }
 
   :no_plan_fits
+}
+
+// The terms of aid that a student has left, if they're fewer than the shortest plan takes. Just
+// meeting that plan is short of the standards until its last term, and always within the limit.
+fn terms_until_suspension(standing: Standing, plan_terms: TermCount) -> TermCount? {
+  with_aid: TermCount = match standing {
+    :good => 2
+    :warning | :probation(none) => 1
+    :suspended | :probation(some(_)) => return none
+  }
+
+  if with_aid < plan_terms { with_aid } else { none }
 }
 
 fn plan_over(
@@ -129,11 +154,12 @@ pub proof fn only_one_is_shortest(
   limits: RecoveryLimits,
   baseline: Totals,
   planned: Load?,
+  standing: Standing,
   a: Recovery,
   b: Recovery,
 ) {
-  require a.is_shortest(policy, limits, baseline, planned)
-  require b.is_shortest(policy, limits, baseline, planned)
+  require a.is_shortest(policy, limits, baseline, planned, standing)
+  require b.is_shortest(policy, limits, baseline, planned, standing)
 
   claim a == b
 

@@ -13,8 +13,13 @@ fn plan_of(
   min_gpa: Gpa,
   min_completion: Percent,
   min_credits: GivenCredits,
+  loses_aid_after: TermCount? = none,
 ) -> Recovery {
-  :proposed(Proposal { plan: Plan { min_gpa, min_completion, min_credits, terms }, load })
+  :proposed(Proposal {
+    plan: Plan { min_gpa, min_completion, min_credits, terms },
+    load,
+    loses_aid_after,
+  })
 }
 
 test "the proposal has the fewest terms that the policy allows" {
@@ -35,7 +40,7 @@ test "retakes count as the rule for repeats says" {
 
 test "retakes can shorten a plan" {
   policy = Policy { ..recovering(), repeats: each(:latest, :highest) }
-  expect recovery_for(warned, policy) == plan_of(2, 6, 3, 75.83, 4.55)
+  expect recovery_for(warned, policy) == plan_of(2, 6, 3, 75.83, 4.55, loses_aid_after: 1)
   expect recovery_for(retaking(warned, [("ART", 3), ("BIO", 3)]), policy)
     == plan_of(1, 6, 2, 84.5, 5.07)
 }
@@ -43,7 +48,8 @@ test "retakes can shorten a plan" {
 test "the terms share the room under the limit, unless a load is planned" {
   policy = Policy { ..recovering(max_gpa: 2.75), program_credits: 30, credit_limit: 45 }
   terms = [term_with("Fall", [("ART", 12, :d), ("BIO", 6, :c), ("CHEM", 6, :withdrawn)])]
-  expect recovery_for(Student { id: "ann", terms }, policy) == plan_of(2, 10.5, 2.58, 67.04, 7.04)
+  expect recovery_for(Student { id: "ann", terms }, policy)
+    == plan_of(2, 10.5, 2.58, 67.04, 7.04, loses_aid_after: 1)
   expect recovery_for(Student { id: "ann", terms, next_load: 12 }, policy) == :no_plan_fits
 }
 

@@ -183,13 +183,20 @@ fn recovery_plan(recovery: Recovery) -> Text {
   :proposed(proposal) = recovery else return "No recovery plan fits the policy on this load\n"
   plan = proposal.plan
   terms = plan.terms else panic("a proposed plan has a number of terms")
-  length = "{terms.with_noun("term", "terms")} of {credits(proposal.load)} credits"
-  "Shortest recovery plan: {length}, all with letter grades\n" + indented([
+  length = "{term_count(terms)} of {credits(proposal.load)} credits"
+  var lines: List<Text> = [
     "Term GPA: at least {plan.min_gpa}",
     "Term completion: at least {percent(plan.min_completion)}",
     "Credits to pass: at least {credits(plan.min_credits)}",
     assumptions,
-  ])
+  ]
+  if proposal.loses_aid_after is some(with_aid) {
+    lines.push(
+      "Just meeting it loses aid after {term_count(with_aid)}, unless an appeal is then approved"
+    )
+  }
+
+  "Shortest recovery plan: {length}, all with letter grades\n" + indented(lines)
 }
 
 fn at_least(figure: Text?) -> Text {
@@ -223,6 +230,7 @@ table reason_text(reason: Reason) -> Str {
   :meets_after_late_grades => "met the standards after late grades"
 }
 
+fn term_count(terms: Int) -> Text { terms.with_noun("term", "terms") }
 fn credits(amount: Credits) -> Text { amount.text().without_trailing_zeros() }
 fn percent(rate: Percent) -> Text { "{rate.text().without_trailing_zeros()}%" }
 fn indented(lines: [Text]) -> Text { lines.map(line => "  {line}\n").join("") }

@@ -304,7 +304,9 @@ pub proof fn order_of_rows_changes_nothing(
   if policy.recovery is some(limits)
       and assessed.recovery is some(a)
       and reassessed.recovery is some(b) {
-    only_one_is_shortest(policy, limits, assessed.baseline, student.next_load, a, b)
+    only_one_is_shortest(
+      policy, limits, assessed.baseline, student.next_load, assessed.standing, a, b,
+    )
   }
 
   if assessed.standing is :probation(some(plan))
