@@ -80,7 +80,7 @@ The assessment's `recovery` is `:proposed`, with a `plan` that's ready to approv
 
 These are proved of what `assess` returns, for any policy and student. The numbers are those of the rules in NOTES.md, and [src/rules.stet](src/rules.stet) states each one.
 
-Rules 7, 11, 12 and 16 look ahead, and cover only *planned terms*. Each of those has the stated load, all with letter grades. Their courses are the planned retakes and new courses. A W, I, P or NP, any other repeat, a transfer or a late grade isn't covered.
+Rules 7, 11, 12, 16 and 18 look ahead, and cover only *planned terms*. Each of those has the stated load, all with letter grades. Their courses are the planned retakes and new courses. A W, I, P or NP, any other repeat, a transfer or a late grade isn't covered.
 
 1. Every course and transfer given is attempted exactly once, and a late grade adds no attempt. Each course earns its largest pass, and no more.
 2. A term of study on warning is never followed by another on warning, however many terms off lie between them.
@@ -92,13 +92,14 @@ Rules 7, 11, 12 and 16 look ahead, and cover only *planned terms*. Each of those
 8. A term whose only letter grades are Fs, on time or late, never raises the GPA. Whatever else a student's latest term has, failing one more course never ends it with a higher GPA.
 9. Two accepted records that differ only in the order of their terms' courses get the same standings, reasons and figures. That both are accepted or neither is only tested.
 10. A review says that an approved appeal changed nothing exactly when it neither lifted a suspension nor gave a plan to a student on probation. Printing that is only tested.
-11. A student who meets a proposed plan's targets in each of its planned terms ends it in good standing. They may still be suspended on the way.
+11. A student who meets a proposed plan's targets in each of its planned terms ends it in good standing. They may still be suspended on the way, as rule 18 says.
 12. A student who's due a proposal gets the shortest, if they can reach good standing in up to `max_terms` planned terms with no term's GPA above `max_gpa`. This is for the load in "Looking ahead", and another load might do better. Printing "No recovery plan fits" is only tested.
 13. Two accepted records that differ only in `next_retakes`, under policies that differ only in `recovery`, get the same standings and reasons.
 14. A term off restores good standing exactly when the student is on warning or probation during it, it posts a late grade, and the record then meets every standard. Just those terms have the reason `:meets_after_late_grades`.
 15. Two accepted records that begin with the same terms get the same standings, reasons and figures for those, whatever late grades follow.
 16. If just meeting an approved plan would restore good standing in any of its remaining terms, `plan_forecast` has no shortfalls, and stops by that term. Just meeting it means planned terms with exactly its GPA and the fewest credits that meet it, to the hundredth. Real grades may not allow that: a GPA of 3.5 takes passing far more than 50%. So a plan can be called short even though everyone who meets it with letter grades recovers. Leaving out the "Just meeting the plan" lines is only tested.
 17. No accepted term has two transfers with credits for one course.
+18. A student with aid and no approved plan, who meets their proposal in planned terms with no GPA above `max_gpa`, has aid for exactly the terms that it `loses_aid_after`, and is then suspended. If that's none, they have aid throughout and end in good standing. This is with any retakes in the first term, and no appeal approved on the way. Nobody else's proposal has such a number. Printing the line is only tested.
 
 And along the way:
 

@@ -267,3 +267,25 @@ pub proof fn plan_keeps_aid(reviews: [TermReview], plan: Plan, first: Size, last
 
   if last > first { plan_keeps_aid(reviews, plan, first, last - 1) }
 }
+
+// A student who can finish, but is short in every term before the last, has aid for two terms from
+// good standing, and for one from a warning or a probation with no plan.
+pub proof fn aid_runs_out(reviews: [TermReview], first: Size) {
+  require is_history(reviews), first < reviews.size
+  require every at in first..reviews.size {
+    reviews[at].studied()
+      and reviews[at].appeal is not some(:approved(_))
+      and not reviews[at].shortfalls.has(:credit_limit)
+  }
+
+  require every at in first..reviews.size - 1 { not reviews[at].shortfalls.is_empty() }
+
+  spec before = if first == 0 { Standing.good } else { reviews[first - 1].after }
+  spec unaided = first + (if before is :good { 2 } else { 1 })
+
+  claim if before is :good | :warning | :probation(none) {
+    every at in first..min(unaided + 1, reviews.size) {
+      (reviews[at].during is :suspended) == (at == unaided)
+    }
+  }
+}

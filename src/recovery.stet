@@ -171,3 +171,25 @@ pub proof fn only_one_is_shortest(
     prove can_fit(policy, limits.max_gpa, baseline, planned, terms)
   }
 }
+
+// Fewer terms have at least as large a load, so if they recover on a longer plan's, they fit.
+pub proof fn larger_load_fits(
+  policy: Policy,
+  max_gpa: Gpa,
+  baseline: Totals,
+  planned: Load?,
+  fewer: TermCount,
+  terms: TermCount,
+) {
+  spec load = load_units(policy, baseline, planned, terms)
+
+  require fewer < terms, baseline.attempted.units + terms * load <= policy.credit_limit.units
+  require recovers(policy, baseline, fewer, load, max_gpa.units, load)
+
+  claim can_fit(policy, max_gpa, baseline, planned, fewer)
+
+  spec larger = load_units(policy, baseline, planned, fewer)
+  prove larger >= load
+  prove baseline.attempted.units + fewer * larger <= policy.credit_limit.units
+  prove fewer * larger >= fewer * load
+}

@@ -4,7 +4,9 @@ import ./failures { failures_gain_nothing, has_no_points, late_failures_gain_not
 import ./forecast {
   Forecast, least_to_pass, no_shortfalls_means_restored, only_one_forecast, restores,
 }
-import ./history { TermReview, no_two_warning_terms, plan_keeps_aid, suspension_outlasts_terms_off }
+import ./history {
+  TermReview, aid_runs_out, no_two_warning_terms, plan_keeps_aid, suspension_outlasts_terms_off,
+}
 import ./later_terms { are_as_planned, is_sum_after, passed_units, planned_terms_add_up }
 import ./lost_credits {
   attempted_in, late_grades_win_nothing, lost_credits_stay_lost, new_passes_are_earned,
@@ -14,12 +16,12 @@ import ./policy { Policy, RecoveryLimits, Standard }
 import ./posting { can_post, given_in, record_is_as_given, record_of, with_late_grades }
 import ./progress { Assessment }
 import ./records { CourseResult, Student, Term }
-import ./recovery { Proposal, can_fit, only_one_is_shortest }
+import ./recovery { Proposal, can_fit, larger_load_fits, only_one_is_shortest }
 import ./repeats { earned_units }
 import ./row_order {
   is_reordering, reordering_keeps_replaced, reordering_keeps_review, reviews_agree,
 }
-import ./standing { Plan }
+import ./standing { Plan, TermCount }
 import ./totals { Totals, point_units }
 
 // Rule 1. Every course and transfer given is attempted, and each course earns only its largest
@@ -536,6 +538,97 @@ pub proof fn plan_that_restores_is_never_called_short(
   prove restores(policy, plan, future.size, assessed.baseline, forecast.load)
 }
 
+// Rule 18. A student with aid and no approved plan, who meets their proposal with no term's GPA
+// above `max_gpa`, keeps aid until the term that it names, and is then suspended. If it names none,
+// they keep aid throughout. That includes just meeting it, since it never asks for more.
+pub proof fn proposal_says_when_aid_is_lost(
+  policy: Policy,
+  student: Student,
+  assessed: Assessment,
+  limits: RecoveryLimits,
+  proposal: Proposal,
+  future: [Term],
+  later: Student,
+  reassessed: Assessment,
+) {
+  spec start = student.terms.size
+
+  require later.terms == student.terms + future
+  require assessed.is_of(policy, student), reassessed.is_of(policy, later)
+  require assessed.standing is :good | :warning | :probation(none)
+  require policy.recovery == limits, assessed.recovery == :proposed(proposal)
+  require proposal.plan.terms is some(terms) and terms == future.size
+  require every review in reassessed.terms[start..] { proposal.plan.is_kept_in(review.term) }
+  require every term in future {
+    point_units(term.own_attempts()) <= limits.max_gpa.units * proposal.load.units
+      and term.appeal is not some(:approved(_))
+  }
+
+  // The retakes are in the first term.
+  require every done in 1..=future.size {
+    are_as_planned(future[..done], student, proposal.load.units)
+  }
+
+  claim if proposal.loses_aid_after is some(with_aid) {
+    with_aid < future.size and reassessed.terms[start + with_aid].during is :suspended
+  } else {
+    reassessed.standing is :good
+  }
+
+  claim every at in 0..(proposal.loses_aid_after else future.size) {
+    reassessed.terms[start + at].during is not :suspended
+  }
+
+  prove future[..future.size] == future
+  meeting_the_proposal_gives_good_standing(
+    policy, student, assessed, proposal, future, later, reassessed,
+  )
+  future_adds_up(policy, student, assessed, future, proposal.load.units, later, reassessed)
+  prove every at in start..later.terms.size {
+    reassessed.terms[at].studied() and reassessed.terms[at].appeal is not some(:approved(_))
+  } by {
+    letter_grades_are_all_graded(future[at - start], reassessed.terms[at].term)
+  }
+
+  prove every at in start..later.terms.size {
+    not reassessed.terms[at].shortfalls.has(:credit_limit)
+  } by {
+    limit_was_always_kept(policy, later, reassessed, at)
+  }
+
+  prove every at in start..later.terms.size - 1 {
+    not reassessed.terms[at].shortfalls.is_empty()
+  } by {
+    prove later.terms[..at + 1] == student.terms + future[..at + 1 - start]
+    short_until_the_end(
+      policy,
+      student,
+      assessed,
+      limits,
+      proposal,
+      future[..at + 1 - start],
+      reassessed.terms[at].overall,
+    )
+  }
+
+  aid_runs_out(reassessed.terms, start)
+  later_terms_change_no_earlier_standing(policy, student, assessed, later, reassessed, start)
+  prove assessed.standing == (if start == 0 { :good } else { reassessed.terms[start - 1].after })
+}
+
+// Rule 18. Nobody else is told that their proposal loses aid.
+pub proof fn only_aid_with_no_plan_is_said_to_be_lost(
+  policy: Policy,
+  student: Student,
+  assessed: Assessment,
+  proposal: Proposal,
+) {
+  require assessed.is_of(policy, student), assessed.recovery == :proposed(proposal)
+  require assessed.standing is :suspended | :probation(some(_))
+
+  claim proposal.loses_aid_after is none
+}
+
 // A student who just meets their approved plan, on the forecast's load and for its number of terms,
 // ends short of the standards that the forecast lists, and no others.
 pub proof fn forecast_comes_true(
@@ -599,6 +692,59 @@ proof fn future_adds_up(
     reassessed.overall(),
   )
   good_standing_is_earned(policy, later, reassessed, last)
+}
+
+// Fewer terms than a proposal has, on its load, leave a student short of the standards.
+proof fn short_until_the_end(
+  policy: Policy,
+  student: Student,
+  assessed: Assessment,
+  limits: RecoveryLimits,
+  proposal: Proposal,
+  so_far: [Term],
+  overall: Totals,
+) {
+  spec load = proposal.load.units
+
+  require assessed.is_of(policy, student)
+  require policy.recovery == limits, assessed.recovery == :proposed(proposal)
+  require proposal.plan.terms is some(terms) and 1 <= so_far.size < terms
+  require are_as_planned(so_far, student, load)
+  require every term in so_far {
+    point_units(term.own_attempts()) <= limits.max_gpa.units * load
+  }
+
+  require are_totals_of(overall, record_of(student.terms + so_far), policy.repeats)
+
+  claim not policy.is_satisfied_by(overall)
+
+  overall_is_of_record(policy, student, assessed)
+  planned_terms_add_up(
+    student,
+    so_far,
+    load,
+    policy.repeats,
+    assessed.overall(),
+    assessed.baseline,
+    overall,
+  )
+  sum_bounds(so_far, term => point_units(term.own_attempts()), 0, limits.max_gpa.units * load)
+  sum_bounds(so_far, term => passed_units(term.own_attempts()), 0, load)
+  if policy.is_satisfied_by(overall) and proposal.plan.terms is some(terms) {
+    larger_load_fits(
+      policy, limits.max_gpa, assessed.baseline, student.next_load, so_far.size, terms,
+    )
+  }
+}
+
+proof fn limit_was_always_kept(policy: Policy, student: Student, assessed: Assessment, at: Size) {
+  require assessed.is_of(policy, student), at < student.terms.size
+  require policy.is_reached(:credit_limit, assessed.overall())
+
+  claim not assessed.terms[at].shortfalls.has(:credit_limit)
+
+  overall_is_of_record(policy, student, assessed)
+  lost_credits_stay_lost(student.terms, at + 1)
 }
 
 proof fn letter_grades_are_all_graded(term: Term, results: Totals) {
