@@ -108,6 +108,7 @@ pub fn replay(policy: Policy, terms: [Term]) -> History {
   var transcript = Transcript(), reviews = List<TermReview>()
   for at, term in terms {
     invariant transcript.entries == record_of(terms[..at])
+    invariant can_post(terms[..at])
     invariant reviews.size == at and is_history(reviews)
 
     // Each review is of the record as it stood then, whatever has been posted since.
