@@ -154,7 +154,6 @@ fn post_transfers(edit transcript: Transcript, term: Term) {
 
   var with_credits = Set<CourseKey>()
   for at, moved in term.transfers {
-    invariant transcript.entries == old transcript.entries + transferred(term.transfers[..at])
     invariant transfers_each_once(term.transfers[..at])
     invariant every key: CourseKey {
       with_credits.has(key)
@@ -179,7 +178,6 @@ fn post_courses(edit transcript: Transcript, term: Term) {
   var with_credits = Set<CourseKey>()
   for at, taken in term.courses {
     invariant transcript.entries == old transcript.entries + entries_for(term.courses[..at])
-    invariant lists_each_once(term.courses[..at])
     invariant every key: CourseKey {
       with_credits.has(key)
         == term.courses[..at].any(row => row.credits > 0 and course_key(row.course) == key)

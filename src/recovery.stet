@@ -187,9 +187,4 @@ pub proof fn larger_load_fits(
   require recovers(policy, baseline, fewer, load, max_gpa.units, load)
 
   claim can_fit(policy, max_gpa, baseline, planned, fewer)
-
-  spec larger = load_units(policy, baseline, planned, fewer)
-  prove larger >= load
-  prove baseline.attempted.units + fewer * larger <= policy.credit_limit.units
-  prove fewer * larger >= fewer * load
 }

@@ -579,7 +579,6 @@ pub proof fn proposal_says_when_aid_is_lost(
     reassessed.terms[start + at].during is not :suspended
   }
 
-  prove future[..future.size] == future
   meeting_the_proposal_gives_good_standing(
     policy, student, assessed, proposal, future, later, reassessed,
   )
