@@ -56,6 +56,24 @@ test "$(grep -c '^  Summer: met the standards after late grades$' out)" = 10000
 test "$(grep -c '^  To meet the plan in each of the next' out)" = 10000
 test "$(grep -c 'Just meeting the plan' out)" = 0
 
+# After one failed term, each of these students is proposed more terms than they have aid for.
+awk -v fall="$fall" 'BEGIN {
+  printf "{\"policy\": {\"min_gpa\": 2, \"min_completion\": 67, \"program_credits\": 120,"
+  printf "\"credit_limit\": 180, \"recovery\": {\"max_gpa\": 3, \"max_terms\": 4}}, \"students\": ["
+  for (student = 0; student < 20000; student++) {
+    printf "%s{\"id\": \"s%d\", \"terms\": [%s]}\n", student ? "," : "", student, fall
+  }
+  print "]}"
+}' | "$PROGRAM" > out
+test "$(grep -c '^    Just meeting it loses aid after 1 term,' out)" = 20000
+
+# The last student's id is the first's, but for a space and a NUL.
+code=0
+sed 's/"s19999"/"s 0\\u0000"/' college.json | "$PROGRAM" > out 2> err || code=$?
+test "$code" = 1
+test ! -s out
+grep -qF 'two students with the same id, s0 and "s 0\x00"' err
+
 # A file that was cut short gives no report at all.
 code=0
 head -n 100 college.json | "$PROGRAM" > out 2> err || code=$?
