@@ -1,7 +1,7 @@
 # Notes
 
 ## Open questions
-- **Should late grades in a term off clear a suspension too?** The ticket on late grades makes no exception for a suspended student, but SPEC.md and rule 3 say that sitting out never clears a suspension, and the ticket doesn't withdraw that. So they stay suspended, with figures that meet every standard, until an appeal is approved or they end a term of study meeting the standards.
+None.
 
 ## Rules that must always hold
 1. A repeated course adds attempted credits every time, but earned credits only once, whatever spacing or invisible characters its name has.
@@ -39,9 +39,10 @@
 - With no letter grades, there's no GPA to fall short with, overall or in a plan's term.
 - A is 4, and + or - is 0.3, but A+ is also 4. D- is the lowest pass.
 - Under `latest` and `highest`, a course's letter grades are ranked, latest first or highest first. Each counts in the GPA with the credits by which it exceeds the largest one ahead of it, so a course weighs as much as its largest attempt with a letter grade.
+- Under `latest`, a late grade ranks where its incomplete was, so a repeat from a later term outranks it.
 - Failing a repeat never takes back earned credits.
 - A course whose credits differ between attempts earns its largest pass.
-- Course names match whatever their case, spacing and invisible characters, and a transfer of the same name is a repeat. A course that may earn credit again, such as an ensemble, needs a new name each time.
+- Course names match whatever their case, spacing and invisible characters, and a transfer of the same name is a repeat. Case follows Unicode's default rules, so the Turkish İ doesn't match i. A course that may earn credit again, such as an ensemble, needs a new name each time.
 - The invisible characters are the control characters, and those that Unicode calls default ignorable, such as a zero-width space or a soft hyphen. Any other character but a space counts, even one that a font leaves empty, such as a blank Braille pattern.
 - Next term's needs, a proposed plan and the check of an approved one all assume letter grades, new courses apart from `next_retakes`, and no late grades or transfers. To see what any other repeat or a late grade would do, replay it as another term.
 - If a student's retakes have several faults, the first course at fault is named, ahead of any fault in the load.

@@ -66,7 +66,14 @@ All of these count `next_retakes` as `repeats` says, and take every other future
 - **The shortest recovery plan** is proposed if the policy has `recovery`, to each student who isn't in good standing or whose record misses a standard. It has the fewest terms that `max_gpa` and `max_terms` allow, or else the report says that none fits. Its targets are the least that end it meeting the standards, but never less than the policy's own minimums. While short of the standards, a student keeps aid for 1 more term of study on warning or on probation with no plan, and for 2 in good standing. If their proposal is longer than that, it says when just meeting it loses aid.
 - **An approved plan** with a number of terms is checked while the student is on probation, on a load of at least its `min_credits`. If just meeting it would end none of its remaining terms in good standing, the report says which standards the last would miss.
 
-[NOTES.md](NOTES.md) has the finer rules and the open questions.
+## Limits
+
+- A late grade that arrives between terms belongs in a term off of its own, if it's to restore good standing before the next.
+- A late grade can't say whether it's for a lecture or its lab, so a lab with an incomplete needs its own name.
+- Punctuation, and full-width or accented letters, make a different course.
+- A plan with no `terms` can be met forever by P grades, or by repeating a passed course.
+
+[NOTES.md](NOTES.md) has the finer rules.
 
 ## The library
 
@@ -119,9 +126,10 @@ And along the way:
 They start at a `Policy` and a `Student`, and end at an `Assessment`. These are only tested:
 
 - Reading the JSON, writing the report, and the command. That includes printing "impossible" just when the credits to spare are negative and some are still to be earned.
+- Which names are blank, and which ids and term names are duplicates.
 - Which names are the same course, what each grade is worth, and which grades pass. The claims share these with the code.
 - Which reason is given when the credit limit and another both apply.
 
-The proofs hold for calls that return. Overflow is checked at run time, and would take hundreds of millions of courses for one student. The ranges of the input's numbers, and that ids and term names are distinct, are checked at run time too.
+The proofs hold for calls that return. Overflow is checked at run time, and would take hundreds of millions of courses for one student. The ranges of the input's numbers, that no name is blank and that ids and term names are distinct, are checked at run time too. `parse` fails on those, and a caller that builds such a value itself panics.
 
-Besides examples, every review of 3,000 random students, with every grade and every reason, is compared with an independent model. So are random students' retakes, proposals and forecasts. Other tests replay next terms on either side of the results asked for, take each F out of random records, shuffle their rows, and check what their reports say about finishing and about each appeal. The built command is run on 20,000 students, and a new program adds the library and calls it.
+Besides examples, every review of 3,000 random students, with every grade and every reason, is compared with an independent model. So are random students' retakes, proposals and forecasts. Other tests replay next terms on either side of the results asked for, take each F out of random records, shuffle their rows, pad their names with invisible characters, and check what their reports say about finishing, each appeal and losing aid. Every Unicode character is tried in a name. The built command is run on 20,000 students, and a new program adds the library and calls it.
