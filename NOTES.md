@@ -1,7 +1,6 @@
 # Notes
 
-## Open questions
-None.
+There are no open questions about the spec.
 
 ## Rules that must always hold
 1. A repeated course adds attempted credits every time, but earned credits only once, whatever spacing or invisible characters its name has.
@@ -24,34 +23,16 @@ None.
 18. For a student with aid and no approved plan, a proposal says that just meeting it loses aid exactly when it does.
 
 ## Other rules
-- A term with no credits of its own courses is a term off. A term of withdrawals is a term of study, so it restores a student who then meets every standard.
-- Sitting out uses up neither a warning nor probation. The report shows terms off after a warning as ending in warning too.
-- Late grades and transfers don't clear a suspension in a term off, even if they bring the student up to the standards. But an appeal that's approved for that term starts probation first, and late grades can then restore good standing.
-- A term off restores a student on warning or probation if it posts a late grade and the record then meets every standard. Any late grade will do, even an F, a W or one for a row with no credits.
-- Any other term off leaves the standing alone, except that a student in good standing or on warning is suspended if a late grade or a transfer means that the limit can't be kept.
-- A late grade counts from the term that posts it, and earlier standings aren't rewritten. It goes to the course's oldest open incomplete that has credits, and to the oldest without only when no open one has any. Incompletes never lapse by themselves.
-- An approved appeal with a plan replaces the plan of a student on probation, and counts as taking effect even if the plan is the same. Otherwise, an appeal matters only to a student who begins its term suspended, and it isn't held for a later term.
-- A plan that's being met outranks the credit limit, though the report still says when the limit can't be kept.
-- A plan that runs out short of the standards ends in suspension. One with no number of terms never runs out.
-- A return to good standing ends a plan.
-- A passed repeat counts toward a plan's targets, even if its credits were already earned.
-- Thresholds are compared exactly, and figures are shown rounded down. Two thirds meets 66.66 but not 66.67.
-- With no letter grades, there's no GPA to fall short with, overall or in a plan's term.
-- A is 4, and + or - is 0.3, but A+ is also 4. D- is the lowest pass.
-- Under `latest` and `highest`, a course's letter grades are ranked, latest first or highest first. Each counts in the GPA with the credits by which it exceeds the largest one ahead of it, so a course weighs as much as its largest attempt with a letter grade.
-- Under `latest`, a late grade ranks where its incomplete was, so a repeat from a later term outranks it.
-- Failing a repeat never takes back earned credits.
-- A course whose credits differ between attempts earns its largest pass.
-- Course names match whatever their case, spacing and invisible characters, and a transfer of the same name is a repeat. Case follows Unicode's default rules, so the Turkish İ doesn't match i. A course that may earn credit again, such as an ensemble, needs a new name each time.
-- The invisible characters are the control characters, and those that Unicode calls default ignorable, such as a zero-width space or a soft hyphen. Any other character but a space counts, even one that a font leaves empty, such as a blank Braille pattern.
-- Next term's needs, a proposed plan and the check of an approved one all assume letter grades, new courses apart from `next_retakes`, and no late grades or transfers. To see what any other repeat or a late grade would do, replay it as another term.
-- If a student's retakes have several faults, the first course at fault is named, ahead of any fault in the load.
-- The results asked for are rounded up to a hundredth, so a term GPA of 2.455 may do where the report asks for 2.46.
-- With no `next_load`, the needs are for `usual_load`, or for the room left under the limit if there's some and it's less.
-- A proposal always gives its credits to pass, even if they're 0. For a student who's suspended or on an approved plan, it doesn't say whether its terms have aid. That still takes an approved appeal, or meeting that plan.
-- The check of an approved plan takes its targets as they are, even if no mix of grades would give exactly those. `max_terms` doesn't apply to it.
-- That check stops at the first term that would end in good standing, or else at the plan's last, even if the program's credits would be earned sooner. Its load is chosen for all of the plan's remaining terms, wherever it stops.
-- Whether a student can finish within the limit goes by credits alone, and not by whether their GPA can recover.
-- Earning all of the program's credits doesn't end aid by itself. A student who has them all and is past the limit is told that it was exceeded, and not that finishing is impossible.
-- Numbers have at most two decimal places, and a number of credits is from 0 to 10,000.
-- Spacing inside an id or a term name is ignored too, so "Fall 2026" and "Fall2026" are duplicates. An accented letter that's typed as one character in one and as two in the other does tell them apart, though it doesn't make a different course.
+- **Terms off.** A term with no credits of its own courses is a term off, and uses up neither a warning nor probation. A term of withdrawals is a term of study. Any late grade will do to restore good standing in a term off, even an F, a W or one for a row with no credits. An appeal that's approved for that term starts probation first, so late grades can then restore a student who was suspended.
+- **Late grades.** An incomplete stays open until its late grade is posted. That goes to the course's oldest open incomplete with credits, or else to its oldest without.
+- **Appeals.** An approved appeal with a plan replaces the plan of a student on probation, and counts as taking effect even if the plan is the same. An appeal that changes nothing isn't held for a later term.
+- **Plans.** A plan that's being met outranks the credit limit, though the report still says when the limit can't be kept. A passed repeat counts toward its targets, even if those credits were already earned. Any return to good standing ends it.
+- **Grades.** A is 4, and + or - is 0.3, but A+ is also 4. D- is the lowest pass. With no letter grades, there's no GPA to fall short with, overall or in a plan's term.
+- **Repeats in the GPA.** Under `latest` and `highest`, a course's letter grades are ranked, latest first or highest first. Each counts with the credits by which it exceeds the largest one ahead of it, so a course weighs as much as its largest attempt with a letter grade. Under `latest`, a late grade ranks where its incomplete was, so a repeat from a later term outranks it.
+- **Repeats in earned credits.** A course earns its largest pass, and failing a repeat never takes that back. A course that may earn credit again, such as an ensemble, needs a new name each time.
+- **Names.** Spacing is ignored inside a name too, so "Fall 2026" and "Fall2026" are duplicates. The invisible characters are the control characters, and those that Unicode calls default ignorable, such as a zero-width space or a soft hyphen. Any other character counts, even a blank Braille pattern. A course's case follows Unicode's default rules, so the Turkish İ doesn't match i. Typing an accented letter as one character or as two makes no difference to a course, but it does tell ids and term names apart.
+- **Numbers.** They have at most two decimal places, and a number of credits is from 0 to 10,000. Thresholds are compared exactly, so two thirds meets 66.66 but not 66.67. Figures are shown rounded down. The results asked for are rounded up to a hundredth, so a term GPA of 2.455 may do where the report asks for 2.46.
+- **Finishing.** Whether a student can finish within the limit goes by credits alone, and not by whether their GPA can recover. Earning all of the program's credits doesn't end aid by itself. A student who has them all and is past the limit is told that it was exceeded, and not that finishing is impossible.
+- **Several mistakes.** Only one is named. A mistake in a value comes first, then duplicate term names, and then duplicate ids. After those, each student's terms are checked in order, for their late grades, then their transfers, and then their courses. That student's retakes come last, with the first course at fault ahead of any fault in the load.
+- **Proposals.** A proposal always gives its credits to pass, though an approved plan's are left out if they're 0. For a student who's suspended or on an approved plan, it doesn't say whether its terms have aid. That takes an approved appeal, or meeting that plan.
+- **The check of an approved plan.** It takes the targets as they are, even if no mix of grades would give exactly those. It stops at the first term that would end in good standing, or else at the plan's last, even if that's past `max_terms` or the program's credits would be earned sooner. Its load is chosen for all of the plan's remaining terms, wherever it stops.
