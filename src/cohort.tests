@@ -1,7 +1,7 @@
 import random
 import ./names { Name }
-import ./records { Resolution, Retake, Term, Transfer }
-import ./samples { draw_padding, term_of, usual }
+import ./records { Retake, Term }
+import ./samples { draw_padding, resolving, term_of, transfers_of, usual }
 import ./standing { Plan }
 
 const sample = `{"policy": {"min_gpa": 2.0, "min_completion": 67,`
@@ -23,10 +23,9 @@ fn refusal(piece: Str, replacement: Str) -> Text {
 test "every part of a record is read" {
   first = Term { ..term_of("one", [("A", :incomplete)]), appeal: :denied }
   second = Term {
-    name: "two",
+    ..resolving("two", "A", :b_minus),
     appeal: :approved(Plan { min_gpa: 2.5, min_completion: 75, terms: 2 }),
-    resolved: [Resolution { course: "A", grade: :b_minus }],
-    transfers: [Transfer { course: "T", credits: 2.67 }],
+    transfers: transfers_of([("T", 2.67)]),
   }
 
   expect parse(sample) == Cohort {

@@ -1,10 +1,9 @@
 import ./grades { Grade }
 import ./names { Name }
-import ./records { CourseResult, Resolution, Transfer }
+import ./records { Resolution }
 import ./repeats { RepeatRule }
-import ./samples { term_of, term_with, usual }
+import ./samples { resolving, term_of, term_with, transfers_of, usual }
 import ./standing { Plan }
-import ./units { GivenCredits }
 
 fn reasons(terms: [Term], policy: Policy = usual) -> List<Reason> {
   replay(policy, terms).reviews.map(reviewed => reviewed.reason)
@@ -27,10 +26,8 @@ test "a term off doesn't bring a second warning" {
 
 test "late grades, transfers and a course with no credits don't clear a suspension" {
   away = Term {
-    name: "3",
-    resolved: [Resolution { course: "A", grade: :a }],
-    transfers: [Transfer { course: "T", credits: 30 }],
-    courses: [CourseResult { course: "LAB", credits: 0, grade: :pass }],
+    ..resolving("3", "A", :a, taking: [("LAB", 0, :pass)]),
+    transfers: transfers_of([("T", 30)]),
   }
 
   reviews = replay(usual, into_suspension() + [away, term_of("4", [("C", :c)])]).reviews
@@ -56,29 +53,18 @@ test "an appeal that's approved in a term off waits for the student's return" {
 
 test "an incomplete that becomes an F can make finishing impossible" {
   tight = Policy { min_gpa: 0, min_completion: 0, program_credits: 6, credit_limit: 8 }
-  lapsed = Term { name: "2", resolved: [Resolution { course: "A", grade: :f }] }
+  lapsed = resolving("2", "A", :f)
   expect reasons([term_of("1", [("A", :incomplete)]), lapsed], tight)
     == [:meets_standards, :cannot_finish]
 }
 
 test "a late grade needs an incomplete from an earlier term" {
-  term = Term {
-    ..term_of("1", [("A", :incomplete)]),
-    resolved: [Resolution { course: "A", grade: :b }],
-  }
-
+  term = resolving("1", "A", :b, taking: [("A", 3, :incomplete)])
   expect replay(usual, [term]) fails NothingToResolve { term: "1", course: "A" }
 }
 
 test "a graded lab with no credits doesn't take its course out of the GPA" {
-  term = Term {
-    name: "1",
-    courses: [
-      CourseResult { course: "CHEM 101", credits: 4, grade: :d },
-      CourseResult { course: "CHEM 101", credits: 0, grade: :d },
-    ],
-  }
-
+  term = term_with("1", [("CHEM 101", 4, :d), ("CHEM 101", 0, :d)])
   reviews =
     replay(Policy { ..usual, repeats: each(:latest, :highest, :every_attempt) }, [term]).reviews
   expect (reviews[0].overall.gpa(), reviews[0].after) == (1, :warning)
@@ -120,11 +106,8 @@ test "a late grade goes to the course and then to its lab, whichever is listed f
   if each(false, true) { fall.courses.reverse() }
   reviews = replay(usual, [
     fall,
-    Term {
-      ..term_of("Spring", [("ENG", :c)]),
-      resolved: [Resolution { course: "CHEM", grade: :b }],
-    },
-    Term { name: "Summer", resolved: [Resolution { course: "CHEM", grade: :pass }] },
+    resolving("Spring", "CHEM", :b, taking: [("ENG", 3, :c)]),
+    resolving("Summer", "CHEM", :pass),
   ]).reviews
 
   spring = reviews[1]
@@ -145,16 +128,12 @@ test "two rows with credits for one course are refused, whatever their grades" {
 test "a transfer and a row with no credits may share a course's name" {
   fall = Term {
     ..term_with("Fall", [("MATH", 3, :b), ("MATH", 0, :pass)]),
-    transfers: [Transfer { course: "MATH", credits: 3 }],
+    transfers: transfers_of([("MATH", 3)]),
   }
 
   reviews = replay(usual, [fall]).reviews
   overall = reviews[0].overall
   expect (reviews[0].after, overall.attempted, overall.earned, overall.gpa()) == (:warning, 6, 3, 3)
-}
-
-fn transfers_of(rows: [(Name, GivenCredits)]) -> List<Transfer> {
-  rows.map(((course, credits)) => Transfer { course, credits })
 }
 
 test "a term's transfers with credits need different names" {
@@ -181,11 +160,7 @@ test "a transfer may share its name with one that has no credits, or is in anoth
 }
 
 test "a term of withdrawals restores a suspended student who then meets every standard" {
-  back = Term {
-    ..term_with("3", [("C", 1, :withdrawn)]),
-    resolved: [Resolution { course: "A", grade: :a }],
-  }
-
+  back = resolving("3", "A", :a, taking: [("C", 1, :withdrawn)])
   reviews = replay(usual, into_suspension() + [back]).reviews
   expect (reviews[2].during, reviews[2].after) == (:suspended, :good)
 }
@@ -224,7 +199,7 @@ test "a control character in its name doesn't let a repeat earn its credits agai
 }
 
 test "a control character doesn't keep a late grade from its incomplete" {
-  summer = Term { name: "Summer", resolved: [Resolution { course: "ART\u{0}", grade: :b }] }
+  summer = resolving("Summer", "ART\u{0}", :b)
   reviews = replay(usual, [term_with("Fall", [("ART", 6, :incomplete)]), summer]).reviews
   overall = reviews[1].overall
   expect (reviews[1].after, overall.gpa(), overall.completion()) == (:good, 3, 100)

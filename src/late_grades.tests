@@ -1,21 +1,14 @@
 // Follows late grades in a term off from the record to the report.
 import ./grades { Grade }
-import ./names { Name }
 import ./progress { Assessment, assess }
-import ./records { FinalGrade, Resolution, Student, Term, Transfer }
-import ./report { render }
-import ./samples { recovering, term_with }
+import ./records { Student, Term }
+import ./samples { recovering, report_on, resolving, term_with, transfers_of }
 import ./standing { Appeal, Plan, Reason, Standing }
 import ./units { Gpa, Percent }
 
 const spring = term_with("Spring", [("ART", 6, :b), ("BIO", 6, :incomplete)])
 
-fn resolving(name: Name, course: Name, grade: FinalGrade) -> Term {
-  Term { name, resolved: [Resolution { course, grade }] }
-}
-
 fn assessment_of(terms: [Term]) -> Assessment { assess(recovering(), Student { id: "ann", terms }) }
-fn report_on(terms: [Term]) -> Text { render(recovering(), assessment_of(terms)) }
 
 // The last term's standing, reason, GPA and completion.
 fn ending(terms: [Term]) -> (Standing, Reason, Gpa?, Percent?) {
@@ -26,7 +19,7 @@ fn ending(terms: [Term]) -> (Standing, Reason, Gpa?, Percent?) {
 test "an incomplete that's finished over the summer ends a warning, from that term on" {
   terms = [spring, resolving("Summer", "BIO", :c)]
   expect ending(terms) == (:good, :meets_after_late_grades, 2.5, 100)
-  expect report_on(terms) == """
+  expect report_on(terms, recovering()) == """
     ann: good standing, eligible for aid next term
       Term    Appeal  Aid  Attempted  Earned   GPA  Completion  Ended in
       Spring  -       yes         12       6  3.00         50%  warning
@@ -48,7 +41,7 @@ test "an incomplete that's finished over the summer ends a warning, from that te
 test "a poor autumn after that brings a warning, and not a suspension" {
   terms = [spring, resolving("Summer", "BIO", :c), term_with("Fall", [("CHEM", 12, :f)])]
   expect ending(terms) == (:warning, :fell_short, 1.25, 50)
-  expect report_on(terms).starts_with("ann: warning, eligible for aid next term\n")
+  expect report_on(terms, recovering()).starts_with("ann: warning, eligible for aid next term\n")
 }
 
 test "a late grade that just reaches the minimum GPA is enough, and a lower one isn't" {
@@ -59,7 +52,7 @@ test "a late grade that just reaches the minimum GPA is enough, and a lower one 
 }
 
 test "a transfer in a term off restores good standing only with a late grade, even a W" {
-  moved = Term { name: "Summer", transfers: [Transfer { course: "HIS", credits: 9 }] }
+  moved = Term { name: "Summer", transfers: transfers_of([("HIS", 9)]) }
   both = Term { ..resolving("Summer", "BIO", :withdrawn), transfers: moved.transfers }
   expect ending([spring, moved]) == (:warning, :sat_out, 3, 71.42)
   expect ending([spring, both]) == (:good, :meets_after_late_grades, 3, 71.42)
@@ -67,7 +60,7 @@ test "a transfer in a term off restores good standing only with a late grade, ev
 
 test "a late grade with no credits will do, but only in the term that posts it" {
   first = term_with("Spring", [("ART", 6, :b), ("BIO", 6, :withdrawn), ("LAB", 0, :incomplete)])
-  moved = Term { name: "Away", transfers: [Transfer { course: "HIS", credits: 9 }] }
+  moved = Term { name: "Away", transfers: transfers_of([("HIS", 9)]) }
   late = resolving("Late", "LAB", each(Grade.pass, Grade.f))
   expect ending([first, moved, late]) == (:good, :meets_after_late_grades, 3, 71.42)
   expect ending([first, late, moved]) == (:warning, :sat_out, 3, 71.42)
@@ -85,7 +78,7 @@ test "a late grade that restores good standing ends a plan" {
   expect assessment_of(terms).terms[2].after == :probation(Plan { ..plan, terms: 2 })
   expect ending(terms) == (:good, :meets_after_late_grades, 2.25, 75)
   expect assessment_of(terms).plan_forecast is none
-  expect not report_on(terms).contains("To meet the plan")
+  expect not report_on(terms, recovering()).contains("To meet the plan")
 }
 
 test "a student who's already in good standing just sits out" {
@@ -94,11 +87,7 @@ test "a student who's already in good standing just sits out" {
 }
 
 test "a term of study with a late grade just meets the standards" {
-  summer = Term {
-    ..term_with("Summer", [("CHEM", 3, :b)]),
-    resolved: [Resolution { course: "BIO", grade: :c }],
-  }
-
+  summer = resolving("Summer", "BIO", :c, taking: [("CHEM", 3, :b)])
   expect ending([spring, summer]) == (:good, :meets_standards, 2.6, 100)
 }
 

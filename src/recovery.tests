@@ -1,6 +1,8 @@
 import ./progress { assess }
-import ./records { Resolution, Student, Term, Transfer }
-import ./samples { recovering, retaking, suspended, term_with, usual, warned, withdrew }
+import ./records { Student, Term }
+import ./samples {
+  recovering, resolving, retaking, suspended, term_with, transfers_of, usual, warned, withdrew,
+}
 import ./units { GivenCredits }
 
 fn recovery_for(student: Student, policy: Policy = recovering()) -> Recovery? {
@@ -71,7 +73,7 @@ test "a student in good standing gets a proposal only if their record now misses
   expect recovery_for(Student { id: "ann", terms: [] }) is none
 
   fall = term_with("Fall", [("ART", 9, :c), ("BIO", 3, :incomplete)])
-  away = Term { name: "Spring", resolved: [Resolution { course: "BIO", grade: :f }] }
+  away = resolving("Spring", "BIO", :f)
   assessment = assess(recovering(), Student { id: "ann", terms: [fall, away] })
   expect assessment.standing == :good
   expect assessment.recovery == plan_of(1, 12, 2.5, 67, 8.04)
@@ -81,7 +83,7 @@ test "a suspended student whose record meets the standards still gets a proposal
   terms = [
     term_with("Fall", [("ART", 3, :withdrawn)]),
     term_with("Spring", [("BIO", 3, :withdrawn)]),
-    Term { name: "Summer", transfers: [Transfer { course: "HIS", credits: 30 }] },
+    Term { name: "Summer", transfers: transfers_of([("HIS", 30)]) },
   ]
   expect recovery_for(Student { id: "ann", terms }) == plan_of(1, 12, 2, 67, 8.04)
 }

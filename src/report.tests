@@ -1,21 +1,13 @@
 import ./grades { Grade }
 import ./names { Name }
 import ./progress { assess }
-import ./records { Resolution, Student, Term }
+import ./records { Student, Term }
 import ./samples {
-  back_on, modest_plan, on_long_plan, recovering, retaking, short_program, suspended, term_of,
-  term_with, usual, warned,
+  back_on, modest_plan, on_long_plan, recovering, report_for, report_on, resolving, retaking,
+  short_program, suspended, term_of, term_with, usual, warned,
 }
 
 const plan = Plan { min_gpa: 2.5, min_completion: 75, min_credits: 6, terms: 3 }
-
-fn report_on(terms: [Term], policy: Policy = usual) -> Text {
-  render(policy, assess(policy, Student { id: "ann", terms }))
-}
-
-fn report_for(student: Student, policy: Policy = usual) -> Text {
-  render(policy, assess(policy, student))
-}
 
 // Two failed terms, and then `third` under the plan.
 fn on_plan(approved: Plan, third: Term) -> List<Term> {
@@ -147,9 +139,7 @@ test "a student whose last credits are incomplete isn't reported as having finis
 
 test "a name can't forge a line of the report" {
   student = Student { id: "ann\nbo", terms: [Term { name: "1\nbo" }] }
-  expect not render(usual, assess(usual, student))
-    .lines()
-    .any(line => line.trim().starts_with("bo"))
+  expect not report_for(student).lines().any(line => line.trim().starts_with("bo"))
 }
 
 test "the report asks for letter grades, since its figures aren't enough without them" {
@@ -170,7 +160,7 @@ test "the report asks for letter grades, since its figures aren't enough without
 test "the report rules out a late grade, since its figures aren't enough after one" {
   first = term_of("1", [("A", :c), ("B", :incomplete)])
   second = term_of("2", [("C", :c), ("D", :c), ("E", :c), ("F", :c)])
-  lapsed = Term { ..second, resolved: [Resolution { course: "B", grade: :f }] }
+  lapsed = Term { ..resolving("2", "B", :f), courses: second.courses }
   expect report_on([first, second]).starts_with("ann: good standing")
   expect report_on([first, lapsed]).starts_with("ann: suspension")
 
@@ -257,11 +247,7 @@ test "a proposal rules out a late grade, since beating it isn't enough after one
     term_with("Fall", [("ART", 9, :d), ("BIO", 3, :incomplete)]),
     term_with("Spring", [("CHEM", 12, :c)]),
   ]
-  autumn = Term {
-    ..term_with("Autumn", [("ENG", 12, :b)]),
-    resolved: [Resolution { course: "BIO", grade: :f }],
-  }
-
+  autumn = resolving("Autumn", "BIO", :f, taking: [("ENG", 12, :b)])
   later = assess(recovering(), Student { id: "ann", terms: terms + [autumn] })
   expect (later.standing, later.terms[2].overall.gpa()) == (:suspended, 1.91)
 
@@ -316,7 +302,7 @@ test "a student on warning is told if their proposal outlasts their aid" {
 test "a student in good standing is told if their proposal takes more than two terms" {
   terms = [
     term_with("Fall", [("ART", 12, :c), ("BIO", 4, :incomplete)]),
-    Term { name: "Summer", resolved: [Resolution { course: "BIO", grade: :f }] },
+    resolving("Summer", "BIO", :f),
   ]
   now = assess(usual, Student { id: "ann", terms })
   expect (now.standing, now.terms[1].overall.gpa()) == (:good, 1.5)

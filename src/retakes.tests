@@ -1,6 +1,6 @@
 import ./progress { assess }
-import ./records { Resolution, Term, Transfer }
-import ./samples { retaking, term_of, term_with, usual, warned, withdrew }
+import ./records { Term }
+import ./samples { resolving, retaking, term_of, term_with, transfers_of, usual, warned, withdrew }
 import ./units { GivenCredits }
 
 fn refusal(student: Student) -> InvalidRetakes? {
@@ -25,7 +25,7 @@ test "a pass, a transfer or an open incomplete rules out a retake, but only if i
   credits: GivenCredits = each(0, 1)
   (later, fault) = each(
     (term_with("2", [("ART", credits, :d_minus)]), RetakeFault.passed),
-    (Term { name: "2", transfers: [Transfer { course: "ART", credits }] }, RetakeFault.passed),
+    (Term { name: "2", transfers: transfers_of([("ART", credits)]) }, RetakeFault.passed),
     (term_with("2", [("ART", credits, :incomplete)]), RetakeFault.incomplete),
   )
   refused = refusal(retaking_art([term_of("1", [("ART", :f)]), later]))
@@ -33,7 +33,7 @@ test "a pass, a transfer or an open incomplete rules out a retake, but only if i
 }
 
 test "a late F allows a retake, and an F with no credits doesn't" {
-  lapsed = Term { name: "2", resolved: [Resolution { course: "ART", grade: :f }] }
+  lapsed = resolving("2", "ART", :f)
   expect refusal(retaking_art([term_of("1", [("ART", :incomplete)]), lapsed])) is none
   expect refusal(retaking_art([term_with("1", [("ART", 0, :f)])])) == :course("ART", :never_failed)
 }

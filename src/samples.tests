@@ -1,9 +1,11 @@
-// A policy, terms and names for the tests of several modules.
+// Policies, terms, students and reports for the tests of several modules.
 import random { Rng }
 import ./grades { Grade }
 import ./names { Name }
 import ./policy { Policy, RecoveryLimits }
-import ./records { CourseResult, Retake, Student, Term }
+import ./progress { assess }
+import ./records { CourseResult, FinalGrade, Resolution, Retake, Student, Term, Transfer }
+import ./report { render }
 import ./standing { Plan }
 import ./units { GivenCredits, Gpa, Load }
 
@@ -29,8 +31,30 @@ pub fn term_with(name: Name, rows: [(Name, GivenCredits, Grade)]) -> Term {
   }
 }
 
+// A term with one late grade. It's a term off unless it's given rows, as for `term_with`.
+pub fn resolving(
+  name: Name,
+  course: Name,
+  grade: FinalGrade,
+  taking: [(Name, GivenCredits, Grade)] = [],
+) -> Term {
+  Term { ..term_with(name, taking), resolved: [Resolution { course, grade }] }
+}
+
+pub fn transfers_of(rows: [(Name, GivenCredits)]) -> List<Transfer> {
+  rows.map(((course, credits)) => Transfer { course, credits })
+}
+
 pub fn retaking(student: Student, rows: [(Name, Load)]) -> Student {
   Student { ..student, next_retakes: rows.map(((course, credits)) => Retake { course, credits }) }
+}
+
+pub fn report_for(student: Student, policy: Policy = usual) -> Text {
+  render(policy, assess(policy, student))
+}
+
+pub fn report_on(terms: [Term], policy: Policy = usual) -> Text {
+  report_for(Student { id: "ann", terms }, policy)
 }
 
 pub const suspended = Student {
