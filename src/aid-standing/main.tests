@@ -8,13 +8,35 @@ fn with_tool(scene: fn()) {
   scenarios.run(main, autostart: false, files: [("office.json", office)], scene)
 }
 
-// The input for the usual policy and these students.
-fn records_of(students: Str) -> Text {
-  `{"policy": {"min_gpa": 2, "min_completion": 67, "program_credits": 120, "credit_limit": 180},`
-    + `"students": [`
-    + students
-    + `]}`
+// The input for the usual policy and these students. In all of these helpers, a name is written as
+// in JSON, and `more` is any further fields.
+fn records_of(students: [Text]) -> Text {
+  object([
+    `"policy": {"min_gpa": 2, "min_completion": 67, "program_credits": 120, "credit_limit": 180}`,
+    list_field("students", students),
+  ])
 }
+
+fn student_with(id: Str, terms: [Text], more: [Text] = []) -> Text {
+  object([text_field("id", id), list_field("terms", terms)] + more)
+}
+
+fn term_named(name: Str, courses: [Text], more: [Text] = []) -> Text {
+  object([text_field("name", name), list_field("courses", courses)] + more)
+}
+
+fn graded(course: Str, credits: Int, grade: Str) -> Text {
+  object([text_field("course", course), "\"credits\": {credits}", text_field("grade", grade)])
+}
+
+// A transfer or a retake.
+fn ungraded(course: Str, credits: Int) -> Text {
+  object([text_field("course", course), "\"credits\": {credits}"])
+}
+
+fn object(fields: [Text]) -> Text { `{` + fields.join(", ") + `}` }
+fn text_field(key: Str, text: Str) -> Text { "\"{key}\": \"{text}\"" }
+fn list_field(key: Str, items: [Text]) -> Text { "\"{key}\": [{items.join(", ")}]" }
 
 test "the example is reported, from a file or standard input" with scenarios {
   with_tool(() => {
@@ -49,11 +71,7 @@ test "a course that's listed twice in a term is refused, in any order" with scen
   ]
   rows.swap(0, each(0..3))
   rows.swap(1, each(1..3))
-  input = `{"policy": {"min_gpa": 2, "min_completion": 67,`
-    + `"program_credits": 120, "credit_limit": 180}, "students": [{"id": "s0", "terms": []},`
-    + `{"id": "s1", "terms": [{"name": "Fall", "courses": [`
-    + rows.join(",")
-    + `]}]}]}`
+  input = records_of([student_with("s0", []), student_with("s1", [term_named("Fall", rows)])])
 
   with_tool(() => {
     ended = run_command("", input: input)
@@ -68,12 +86,9 @@ test "two transfers of one course in a term exit with 1, and are called transfer
     (["ELECTIVE", "ELECTIVE", "ELECTIVE"], "ELECTIVE"),
     (["ELECTIVE", "elective "], `"elective "`),
   )
-  input = records_of(
-    `{"id": "ann", "terms": [{"name": "Fall",`
-      + `"courses": [{"course": "ART", "credits": 3, "grade": "A"}], "transfers": [`
-      + names.map(course => `{"credits": 3, "course": "` + course + `"}`).join(",")
-      + `]}]}`
-  )
+  transfers = list_field("transfers", names.map(course => ungraded(course, 3)))
+  input =
+    records_of([student_with("ann", [term_named("Fall", [graded("ART", 3, "A")], [transfers])])])
 
   with_tool(() => {
     expect run_command("", input: input) == CommandResult {
@@ -83,25 +98,12 @@ test "two transfers of one course in a term exit with 1, and are called transfer
   })
 }
 
-// A term of one course with 12 credits. Its name is written as in JSON.
-fn term_named(name: Str, course: Str, grade: Str) -> Text {
-  `{"name": "NAME", "courses": [{"course": "COURSE", "credits": 12, "grade": "GRADE"}]}`
-    .replace("NAME", name)
-    .replace("COURSE", course)
-    .replace("GRADE", grade)
-}
-
-fn student_with(id: Str, terms: [Text]) -> Text {
-  `{"id": "` + id + `", "terms": [` + terms.join(",") + `]}`
-}
-
 test "a duplicate id exits with 1 and is named, whatever its spacing" with scenarios {
   (second, shown) = each(("ann ", `"ann "`), ("ann", "ann"), (`ann\u200b`, "\"ann\u{200b}\""))
-  input = records_of(
-    student_with("ann", [term_named("Fall", "ART", "F")])
-      + ","
-      + student_with(second, [term_named("Spring", "BIO", "F")])
-  )
+  input = records_of([
+    student_with("ann", [term_named("Fall", [graded("ART", 12, "F")])]),
+    student_with(second, [term_named("Spring", [graded("BIO", 12, "F")])]),
+  ])
 
   with_tool(() => {
     expect run_command("", input: input) == CommandResult {
@@ -113,11 +115,11 @@ test "a duplicate id exits with 1 and is named, whatever its spacing" with scena
 
 test "a duplicate term exits with 1 and is named, whatever its spacing" with scenarios {
   (second, shown) = each(("Fall ", `"Fall "`), ("Fall", "Fall"), (`Fall\u0000`, `"Fall\x00"`))
-  input = records_of(
-    student_with("ann", [])
-      + ","
-      + student_with("bo", [term_named("Fall", "ART", "A"), term_named(second, "ART", "A")])
-  )
+  art = graded("ART", 12, "A")
+  input = records_of([
+    student_with("ann", []),
+    student_with("bo", [term_named("Fall", [art]), term_named(second, [art])]),
+  ])
 
   with_tool(() => {
     expect run_command("", input: input) == CommandResult {
@@ -129,8 +131,11 @@ test "a duplicate term exits with 1 and is named, whatever its spacing" with sce
 }
 
 test "ids and term names that differ in case aren't duplicates" with scenarios {
-  terms = [term_named("Fall", "ART", "A"), term_named("fall", "BIO", "A")]
-  input = records_of(student_with("ann", terms) + "," + student_with("Ann", terms))
+  terms = [
+    term_named("Fall", [graded("ART", 12, "A")]),
+    term_named("fall", [graded("BIO", 12, "A")]),
+  ]
+  input = records_of([student_with("ann", terms), student_with("Ann", terms)])
   with_tool(() => {
     ended = run_command("", input: input)
     expect (ended.exit_code, ended.stdout.count("nn: good standing")) == (0, 2)
@@ -146,17 +151,17 @@ test "retakes that aren't allowed exit with 1, naming the student and the course
     ("5", "ART BIO", "next_retakes add up to more than next_load"),
     ("null", "ART BIO", "next_retakes need a next_load"),
   )
-  input = `{"policy": {"min_gpa": 2, "min_completion": 67,`
-    + `"program_credits": 120, "credit_limit": 180}, "students": [{"id": "s0", "terms": []},`
-    + `{"id": "s1", "terms": [{"name": "Fall", "courses": [`
-    + `{"course": "ART", "credits": 3, "grade": "F"},`
-    + `{"course": "BIO", "credits": 3, "grade": "F"},`
-    + `{"course": "ENG", "credits": 9, "grade": "C"},`
-    + `{"course": "GYM", "credits": 6, "grade": "W"}]}], "next_load": `
-    + load
-    + `, "next_retakes": [`
-    + courses.words().map(course => `{"credits": 3, "course": "` + course + `"}`).join(",")
-    + `]}]}`
+  fall = term_named("Fall", [
+    graded("ART", 3, "F"),
+    graded("BIO", 3, "F"),
+    graded("ENG", 9, "C"),
+    graded("GYM", 6, "W"),
+  ])
+  retakes = list_field("next_retakes", courses.words().map(course => ungraded(course, 3)))
+  input = records_of([
+    student_with("s0", []),
+    student_with("s1", [fall], ["\"next_load\": {load}", retakes]),
+  ])
 
   with_tool(() => {
     expect run_command("", input: input)
