@@ -5,25 +5,31 @@ scratch=$(mktemp -d)
 trap 'rm -rf "$scratch"' EXIT
 cd "$scratch"
 
-# Runs the built program on a large college: 20,000 students with eight terms of five courses.
-# Every other student fails everything.
-awk 'BEGIN {
-  printf "{\"policy\": {\"min_gpa\": 2, \"min_completion\": 67,"
-  printf "\"program_credits\": 120, \"credit_limit\": 180}, \"students\": ["
-  for (student = 0; student < 20000; student++) {
-    printf "%s{\"id\": \"s%d\", \"terms\": [", student ? "," : "", student
-    for (term = 0; term < 8; term++) {
-      printf "%s{\"name\": \"t%d\", \"courses\": [", term ? "," : "", term
-      for (course = 0; course < 5; course++) {
-        printf "%s{\"course\": \"C %d\", ", course ? "," : "", term * 5 + course
-        printf "\"credits\": 3, \"grade\": \"%s\"}", student % 2 ? "F" : "B"
-      }
-      printf "]}"
+# Writes the records of 20,000 students. The arguments are fields in JSON: the rest of the policy's,
+# those of each student with an even number, and those of each with an odd one.
+college() {
+  awk -v policy="$1" -v even="$2" -v odd="$3" 'BEGIN {
+    printf "{\"policy\": {\"min_gpa\": 2, \"min_completion\": 67,"
+    printf "\"program_credits\": 120, %s}, \"students\": [", policy
+    for (student = 0; student < 20000; student++) {
+      printf "%s{\"id\": \"s%d\", %s}\n", student ? "," : "", student, student % 2 ? odd : even
     }
     print "]}"
-  }
-  print "]}"
-}' > college.json
+  }'
+}
+
+# Runs the built program on a large college: 20,000 students with eight terms of five courses.
+# Every other student fails everything.
+eight_terms() {
+  for term in 0 1 2 3 4 5 6 7; do
+    courses=$(seq -s , -f '{"course": "C %g", "credits": 3, "grade": "'"$1"'"}' \
+      $((term * 5)) $((term * 5 + 4)))
+    echo '{"name": "t'$term'", "courses": ['"$courses"']}'
+  done | paste -s -d , -
+}
+
+college '"credit_limit": 180' "\"terms\": [$(eight_terms B)]" "\"terms\": [$(eight_terms F)]" \
+  > college.json
 
 "$PROGRAM" college.json > out
 test "$(grep -c '^s[0-9]*[02468]: good standing, eligible' out)" = 10000
@@ -43,28 +49,17 @@ summer='{"name": "Summer", "resolved": [{"course": "BIO", "grade": "C"}]}'
 fall='{"name": "Fall", "courses": [{"course": "ART", "credits": 6, "grade": "F"}]}'
 plan='{"min_gpa": 2.01, "min_completion": 100, "terms": 9223372036854775807}'
 winter='{"name": "Winter", "appeal": {"approved": true, "plan": '$plan'}}'
-awk -v late="$spring, $summer" -v planned="$spring, $fall, $winter" 'BEGIN {
-  printf "{\"policy\": {\"min_gpa\": 2, \"min_completion\": 67,"
-  printf "\"program_credits\": 120, \"credit_limit\": 10000}, \"students\": ["
-  for (student = 0; student < 20000; student++) {
-    printf "%s{\"id\": \"s%d\", \"next_load\": 0.01, ", student ? "," : "", student
-    printf "\"terms\": [%s]}\n", student % 2 ? planned : late
-  }
-  print "]}"
-}' | "$PROGRAM" > out
+late="\"next_load\": 0.01, \"terms\": [$spring, $summer]"
+planned="\"next_load\": 0.01, \"terms\": [$spring, $fall, $winter]"
+college '"credit_limit": 10000' "$late" "$planned" | "$PROGRAM" > out
 test "$(grep -c '^  Summer: met the standards after late grades$' out)" = 10000
 test "$(grep -c '^  To meet the plan in each of the next' out)" = 10000
 test "$(grep -c 'Just meeting the plan' out)" = 0
 
 # After one failed term, each of these students is proposed more terms than they have aid for.
-awk -v fall="$fall" 'BEGIN {
-  printf "{\"policy\": {\"min_gpa\": 2, \"min_completion\": 67, \"program_credits\": 120,"
-  printf "\"credit_limit\": 180, \"recovery\": {\"max_gpa\": 3, \"max_terms\": 4}}, \"students\": ["
-  for (student = 0; student < 20000; student++) {
-    printf "%s{\"id\": \"s%d\", \"terms\": [%s]}\n", student ? "," : "", student, fall
-  }
-  print "]}"
-}' | "$PROGRAM" > out
+failed="\"terms\": [$fall]"
+college '"credit_limit": 180, "recovery": {"max_gpa": 3, "max_terms": 4}' "$failed" "$failed" |
+  "$PROGRAM" > out
 test "$(grep -c '^    Just meeting it loses aid after 1 term,' out)" = 20000
 
 # The last student's id is the first's, but for a space and a NUL.
