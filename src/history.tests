@@ -2,8 +2,9 @@ import ./grades { Grade }
 import ./names { Name }
 import ./records { Resolution }
 import ./repeats { RepeatRule }
-import ./samples { resolving, term_of, term_with, transfers_of, usual }
+import ./samples { recovering, resolving, term_of, term_with, transfers_of, usual }
 import ./standing { Plan }
+import ./units { Credits }
 
 fn reasons(terms: [Term], policy: Policy = usual) -> List<Reason> {
   replay(policy, terms).reviews.map(reviewed => reviewed.reason)
@@ -208,4 +209,28 @@ test "a control character doesn't keep a late grade from its incomplete" {
 test "a control character doesn't hide a course that's listed twice" {
   fall = term_with("Fall", [("ART", 6, :b), ("ART\u{0}", 6, :b)])
   expect replay(usual, [fall]) fails ListedTwice { term: "Fall", course: "ART\u{0}" }
+}
+
+test "full-width letters make a different course, though case and spacing don't" {
+  (spelling, standing, earned) =
+    each(("ＭＡＴＨ 101", Standing.good, 12), ("math101", Standing.warning, 6))
+  terms = [term_with("Fall", [("MATH 101", 6, :b)]), term_with("Spring", [(Name(spelling), 6, :b)])]
+  reviews = replay(recovering(), terms).reviews
+  overall = reviews[1].overall
+  expect (reviews[1].after, overall.earned, overall.attempted) == (standing, Credits(earned), 12)
+}
+
+test "P grades keep meeting a plan with no end, though the GPA never moves" {
+  plan = Plan { min_gpa: 3.5, min_completion: 100 }
+  reviews = replay(recovering(), [
+    term_with("Fall", [("ART", 12, :d)]),
+    term_with("Spring", [("BIO", 12, :d)]),
+    Term { ..term_with("3", [("CHEM", 12, :pass)]), appeal: :approved(plan) },
+    term_with("4", [("ENG", 12, :pass)]),
+    term_with("5", [("HIS", 12, :pass)]),
+  ]).reviews
+
+  passed = reviews[each(2..5)]
+  expect passed.during.has_aid()
+  expect (passed.after, passed.reason, passed.overall.gpa()) == (:probation(plan), :meets_plan, 1)
 }

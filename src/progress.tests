@@ -1,5 +1,10 @@
+import ./history { ListedTwice, NothingToResolve, TransferredTwice }
+import ./records { Term }
 import ./repeats { RepeatRule }
-import ./samples { retaking, suspended, term_of, term_with, usual, warned }
+import ./retakes { InvalidRetakes }
+import ./samples {
+  recovering, resolving, retaking, suspended, term_of, term_with, transfers_of, usual, warned,
+}
 
 test "a student with no terms is in good standing" {
   assessment = assess(usual, Student { id: "new", terms: [] })
@@ -41,4 +46,24 @@ test "a retake replaces no more credits than it has, or than the largest F had" 
   again = [term_with("2", [("ART", 2, :f)]), term_with("3", [("ART", 5, :withdrawn)])]
   student = retaking(Student { ..warned, terms: warned.terms + again }, [("ART", 6)])
   expect assess(usual, student).next_term.term_gpa == 3
+}
+
+test "mistakes are named term by term: late grades, transfers, courses, and last the retakes" {
+  fall = Term {
+    ..resolving("Fall", "BIO", :a, taking: [("ART", 3, :b), ("ART", 3, :b)]),
+    transfers: transfers_of([("HIS", 3), ("HIS", 3)]),
+  }
+
+  var student = retaking(Student { id: "ann", terms: [fall], next_load: 3 }, [("GYM", 3)])
+  expect assess(recovering(), student) fails NothingToResolve { term: "Fall", course: "BIO" }
+
+  student.terms[0].resolved = []
+  expect assess(recovering(), student) fails TransferredTwice { term: "Fall", course: "HIS" }
+
+  student.terms[0].transfers = []
+  student.terms.push(Term { name: "Spring", transfers: fall.transfers })
+  expect assess(recovering(), student) fails ListedTwice { term: "Fall", course: "ART" }
+
+  student.terms = [term_of("Fall", [("ART", :b)])]
+  expect assess(recovering(), student) fails InvalidRetakes.course("GYM", :never_failed)
 }

@@ -1,3 +1,4 @@
+import ./needs { Needs }
 import ./progress { assess }
 import ./records { Student, Term }
 import ./samples {
@@ -98,4 +99,16 @@ test "a proposal that's approved and met keeps aid, and ends in good standing" {
   expect reviews.all(review => review.during.has_aid())
   expect reviews[2].after == :good
   expect reviews[2].overall.gpa() == 2 and reviews[2].overall.completion() == 70
+}
+
+test "the needs and the proposal are on the usual load, unless the student plans another" {
+  policy = Policy { ..recovering(), usual_load: 15 }
+  student = Student { id: "ann", terms: [term_with("Fall", [("ART", 12, :d)])] }
+  unplanned = assess(policy, student)
+  expect unplanned.next_term == Needs { load: 15, term_gpa: 2.8, credits_to_pass: 6.09 }
+  expect unplanned.recovery == plan_of(1, 15, 2.8, 67, 10.05)
+
+  planned = assess(policy, Student { ..student, next_load: 6 })
+  expect planned.next_term == Needs { load: 6, term_gpa: 4, credits_to_pass: 0.06 }
+  expect planned.recovery == plan_of(2, 6, 3, 67, 4.02, loses_aid_after: 1)
 }

@@ -393,3 +393,18 @@ test "the longest plan on the largest load is reported exactly" {
       + "      92233720368547758060036 credits were attempted, and the limit is 180\n"
   )
 }
+
+test "no credits to pass are left out of an approved plan's targets, but not of a proposal's" {
+  terms = [
+    term_with("Fall", [("ART", 12, :d)]),
+    term_with("Spring", [("BIO", 12, :d)]),
+    Term { name: "Summer", appeal: :approved(Plan { min_gpa: 3, min_completion: 0 }) },
+  ]
+  report = report_on(terms, Policy { ..recovering(), min_completion: 0 })
+  targets = "    Term GPA: at least 3.00\n    Term completion: at least 0%\n"
+  expect report.contains("  To meet the plan next term:\n{targets}  To meet the standards")
+  expect report.contains(
+    "  Shortest recovery plan: 2 terms of 12 credits, all with letter grades\n"
+      + "{targets}    Credits to pass: at least 0\n"
+  )
+}

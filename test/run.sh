@@ -1,6 +1,7 @@
 #!/bin/sh
 set -eu
 
+project=$(cd "$(dirname "$0")/.." && pwd)
 scratch=$(mktemp -d)
 trap 'rm -rf "$scratch"' EXIT
 cd "$scratch"
@@ -75,3 +76,11 @@ head -n 100 college.json | "$PROGRAM" > out 2> err || code=$?
 test "$code" = 1
 test ! -s out
 grep -q '^aid-standing: ' err
+
+# A report that goes to a full disk is said to be incomplete. Not every system has this device.
+if [ -c /dev/full ]; then
+  code=0
+  "$PROGRAM" "$project/examples/office.json" > /dev/full 2> err || code=$?
+  test "$code" = 3
+  grep -q '^aid-standing: the output is incomplete' err
+fi

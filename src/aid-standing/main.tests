@@ -169,6 +169,58 @@ test "retakes that aren't allowed exit with 1, naming the student and the course
   })
 }
 
+test "a retake of a course with an open incomplete exits with 1" with scenarios {
+  terms = [
+    term_named("Fall", [graded("ART", 3, "F")]),
+    term_named("Spring", [graded("ART", 3, "I")]),
+  ]
+  retakes = list_field("next_retakes", [ungraded("ART", 3)])
+  input = records_of([student_with("s", terms, [`"next_load": 3`, retakes])])
+  with_tool(() => {
+    expect run_command("", input: input) == CommandResult {
+      exit_code: 1,
+      stderr: "aid-standing: student s: next_retakes lists ART, which has an open incomplete\n",
+    }
+  })
+}
+
+test "a bad value is named before duplicate terms, and those before duplicate ids" with scenarios {
+  art = graded("ART", 3, "B")
+  students = [
+    student_with("ann", [term_named("Fall", [art, art])]),
+    student_with("a nn", []),
+    student_with("bo", [term_named("Fall 2026", []), term_named("Fall2026", [])]),
+    student_with("cy", [term_named("Fall", [graded("ART", 3, "E")])]),
+  ]
+  (count, path, reason) = each(
+    (
+      4,
+      "students[3].terms[0].courses[0].grade",
+      "must be a grade from A+ to D-, or F, P, NP, W or I",
+    ),
+    (3, "students[2]", `student bo has two terms with the same name, "Fall 2026" and Fall2026`),
+    (2, "students", `has two students with the same id, ann and "a nn"`),
+  )
+  with_tool(() => {
+    expect run_command("", input: records_of(students[..count]))
+      == CommandResult { exit_code: 1, stderr: "aid-standing: \"{path}\": {reason}\n" }
+  })
+}
+
+test "an accent that's typed in two ways gives two students" with scenarios {
+  input = records_of([student_with(`ren\u00e9`, []), student_with(`rene\u0301`, [])])
+  with_tool(() => {
+    ended = run_command("", input: input)
+    expect (ended.exit_code, ended.stdout.count(": good standing")) == (0, 2)
+  })
+}
+
+test "a file with no students prints nothing" with scenarios {
+  with_tool(() => {
+    expect run_command("", input: records_of([])) == CommandResult {}
+  })
+}
+
 test "a recovery limit that's out of range exits with 1" with scenarios {
   limits = each(`1.99, "max_terms": 4`, `3, "max_terms": 0`, `3, "max_terms": 21`)
   with_tool(() => {
