@@ -1,10 +1,11 @@
 // Tests the needs, the retakes, the proposals and the approved plans of random students.
 import random
-import ./grades { Grade }
-import ./model {
-  Tally, draw_appeal, draw_credits, draw_limits, draw_policy, draw_record, draw_spelling,
-  draw_student, draw_term, letter_values, letters, missed_standards, own_tally, pick, reaches,
+import ./draws {
+  draw_appeal, draw_credits, draw_limits, draw_policy, draw_record, draw_spelling, draw_student,
+  draw_term, pick,
 }
+import ./grades { Grade }
+import ./model { Tally, letter_values, letters, missed_standards, own_tally, reaches }
 import ./needs { Needs }
 import ./policy { Policy }
 import ./progress { Assessment, assess }

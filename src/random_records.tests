@@ -1,10 +1,10 @@
 // Tests how random records are reviewed and reported, against the model and against each other.
 import random
-import ./grades { Grade }
-import ./model {
-  Model, draw_course, draw_credits, draw_crowded_record, draw_policy, draw_record, draw_student,
-  draw_term, lists_a_course_twice, number_of, shortest_finish,
+import ./draws {
+  draw_course, draw_credits, draw_crowded_record, draw_policy, draw_record, draw_student, draw_term,
 }
+import ./grades { Grade }
+import ./model { Model, lists_a_course_twice, number_of, shortest_finish }
 import ./policy { Policy }
 import ./progress { Assessment, assess }
 import ./records { Student, Term, Transfer }
