@@ -4,14 +4,15 @@ import ./draws {
   draw_appeal, draw_credits, draw_limits, draw_policy, draw_record, draw_spelling, draw_student,
   draw_term, pick,
 }
+import ./forecast { Forecast }
 import ./grades { Grade }
-import ./model { Tally, letter_values, letters, missed_standards, own_tally, reaches }
+import ./model { Model, Tally, letter_values, letters, missed_standards, own_tally, reaches }
 import ./needs { Needs }
-import ./policy { Policy }
+import ./policy { Policy, RecoveryLimits }
 import ./progress { Assessment, assess }
 import ./records { CourseResult, Retake, Student, Term }
 import ./report { render }
-import ./standing { Plan, Standing }
+import ./standing { Appeal, Plan, Standing }
 import ./units { Credits, Gpa, Load, Percent }
 
 // A term of new courses, with an A for `top` hundredths of a credit and `other` for the rest.
@@ -257,6 +258,35 @@ test "a report says that just meeting its proposal loses aid exactly when the mo
   }
 }
 
+// Compares the student's forecast and its line in the report with the model's, which it returns.
+// Few drawn records end on a plan, so each gets a term off with one more appeal.
+fn check_forecast(
+  seed: Int,
+  policy: Policy,
+  drawn: Student,
+  model: Model,
+  appeal: Appeal?,
+) -> Forecast? {
+  student = Student { ..drawn, terms: drawn.terms + [Term { name: "off", appeal }] }
+  expected = model.forecast(policy, student, assess(policy, student).standing)
+  ends_short = expected is some(ending) and not ending.shortfalls.is_empty()
+
+  // A proposal has a line of its own about just meeting it, and mustn't change this one.
+  proposing = Policy { ..policy, recovery: RecoveryLimits { max_gpa: 3, max_terms: 20 } }
+  for tried in [policy, proposing] {
+    found = assess(tried, student)
+    expect (seed, found.plan_forecast) == (seed, expected)
+
+    report = render(tried, found)
+    expect (seed, report.contains("Just meeting the plan")) == (seed, ends_short)
+    if tried.recovery is none {
+      expect (seed, report.contains("Just meeting it")) == (seed, false)
+    }
+  }
+
+  expected
+}
+
 test "the checks of 3,000 random students' approved plans agree with the model" {
   set_time_limit(120s)
   var short = 0, enough = 0
@@ -264,20 +294,9 @@ test "the checks of 3,000 random students' approved plans agree with the model" 
     var rng = random.new(seed), policy = draw_policy(edit rng)
     if seed % 2 == 0 { policy.credit_limit = 180 }
 
-    // Few drawn records end on a plan, so each gets a term off with one more appeal.
     (drawn, model) = draw_student(edit rng, 3 + seed % 5)
-    student = Student {
-      ..drawn,
-      terms: drawn.terms + [Term { name: "off", appeal: draw_appeal(edit rng) }],
-    }
-
-    assessment = assess(policy, student)
-    expected = model.forecast(policy, student, assessment.standing)
-    expect (seed, assessment.plan_forecast) == (seed, expected)
-
-    ends_short = expected is some(ending) and not ending.shortfalls.is_empty()
-    expect (seed, render(policy, assessment).contains("Just meeting")) == (seed, ends_short)
-    if ends_short { short += 1 } else if expected is not none { enough += 1 }
+    ending = check_forecast(seed, policy, drawn, model, draw_appeal(edit rng)) else continue
+    if ending.shortfalls.is_empty() { enough += 1 } else { short += 1 }
   }
 
   expect short > 100 and enough > 10
@@ -297,19 +316,8 @@ test "the checks of long plans stop where the model does, which tries every term
     }
 
     (drawn, model) = draw_student(edit rng, 3 + seed % 5)
-    student = Student {
-      ..drawn,
-      terms: drawn.terms + [Term { name: "off", appeal: :approved(plan) }],
-    }
-
-    assessment = assess(policy, student)
-    expected = model.forecast(policy, student, assessment.standing)
-    expect (seed, assessment.plan_forecast) == (seed, expected)
-
-    ending = expected else continue
-    ends_short = not ending.shortfalls.is_empty()
-    expect (seed, render(policy, assessment).contains("Just meeting")) == (seed, ends_short)
-    if ends_short { short += 1 }
+    ending = check_forecast(seed, policy, drawn, model, :approved(plan)) else continue
+    if not ending.shortfalls.is_empty() { short += 1 }
     if ending.terms > 1 and plan.terms != ending.terms { midway += 1 }
   }
 
