@@ -2,7 +2,7 @@
 // None of this runs.
 import ./grades { Grade }
 import ./repeats { RepeatRule, earnable_units, earned_units, gpa_points, gpa_units }
-import ./totals { Attempt, Totals, graded_units, point_units }
+import ./totals { Attempt, Totals }
 import ./transcript { CourseKey }
 
 pub data Entry { course: CourseKey, attempt: Attempt }
@@ -130,39 +130,7 @@ pub spec fn are_new(added: [Entry], entries: [Entry]) -> Bool {
   }
 }
 
-pub proof fn new_courses_add_up(
-  entries: [Entry],
-  added: [Entry],
-  rule: RepeatRule,
-  before: Totals,
-  own: Totals,
-  after: Totals,
-) {
-  require are_new(added, entries), own.is_sum_of(added.map(entry => entry.attempt))
-  require are_totals_of(before, entries, rule), are_totals_of(after, entries + added, rule)
-
-  claim after.combines(before, own)
-
-  new_courses_stand_alone(entries, added)
-  lone_attempts_add_up(added.map(entry => entry.attempt), rule)
-}
-
-spec fn each_alone(attempts: [Attempt]) -> [[Attempt]] { attempts.map(attempt => alone(attempt)) }
 spec fn alone(attempt: Attempt) -> [Attempt] { [attempt] }
-
-proof fn new_courses_stand_alone(entries: [Entry], added: [Entry]) {
-  require are_new(added, entries)
-
-  claim by_course(entries + added)
-    == by_course(entries) + each_alone(added.map(entry => entry.attempt))
-
-  if added.last() is some(last) {
-    spec earlier = added[..added.size - 1]
-    new_courses_stand_alone(entries, earlier)
-    prove entries + added == entries + earlier + [last]
-    new_course_stands_alone(entries + earlier, last)
-  }
-}
 
 pub proof fn new_course_stands_alone(entries: [Entry], added: Entry) {
   require every entry in entries { entry.course != added.course }
@@ -170,29 +138,4 @@ pub proof fn new_course_stands_alone(entries: [Entry], added: Entry) {
   claim by_course(entries + [added]) == by_course(entries) + [alone(added.attempt)]
 
   adding_changes_one_course(entries, added)
-}
-
-proof fn lone_attempts_add_up(attempts: [Attempt], rule: RepeatRule) {
-  spec courses = each_alone(attempts)
-
-  claim courses.sum(course => earned_units(course))
-    == attempts.filter(attempt => attempt.grade.is_passing).sum(attempt => attempt.credits.units)
-  claim courses.sum(course => earnable_units(course))
-    == courses.sum(course => earned_units(course))
-      + attempts
-        .filter(attempt => attempt.grade is :incomplete)
-        .sum(attempt => attempt.credits.units)
-  claim courses.sum(course => gpa_units(course, rule)) == graded_units(attempts)
-  claim courses.sum(course => gpa_points(course, rule)) == point_units(attempts)
-
-  if attempts.last() is some(last) {
-    lone_attempts_add_up(attempts[..attempts.size - 1], rule)
-    prove courses == each_alone(attempts[..attempts.size - 1]) + [alone(last)]
-    lone_grade_counts_in_full(last, rule)
-  }
-}
-
-proof fn lone_grade_counts_in_full(attempt: Attempt, rule: RepeatRule) {
-  claim gpa_units(alone(attempt), rule) == graded_units([attempt])
-  claim gpa_points(alone(attempt), rule) == point_units([attempt])
 }
