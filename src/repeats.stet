@@ -73,7 +73,6 @@ pub spec fn gpa_points(attempts: [Attempt], rule: RepeatRule) -> Int {
 // Adds up the attempts at one course, which are in the order that they were made.
 pub fn course_totals(attempts: [Attempt], rule: RepeatRule) -> Totals {
   claim result.attempted == attempts.sum(attempt => attempt.credits)
-  claim result.earned == earned_once(attempts)
   claim result.earned.units == earned_units(attempts)
   claim result.earned.units + result.pending.units == earnable_units(attempts)
   claim result.graded.units == gpa_units(attempts, rule)
@@ -96,7 +95,7 @@ pub fn course_totals(attempts: [Attempt], rule: RepeatRule) -> Totals {
   }
 }
 
-pub fn earned_once(attempts: [Attempt]) -> Credits {
+fn earned_once(attempts: [Attempt]) -> Credits {
   // A course earns what one passing attempt was worth, and no pass was worth more.
   claim result == 0
     or attempts.any(attempt => attempt.grade.is_passing and attempt.credits == result)

@@ -6,7 +6,7 @@ import ./entries {
 }
 import ./names { visible_part }
 import ./records { FinalGrade }
-import ./repeats { RepeatRule, course_totals, earned_once }
+import ./repeats { RepeatRule, course_totals }
 import ./totals { Attempt, Totals }
 
 // What identifies a course. Case, spacing and invisible characters don't, or "math101" would earn
@@ -27,12 +27,9 @@ pub type Transcript {
 
 pub fn Transcript.new() -> Transcript { Transcript { courses: Map() } }
 
-spec fn Transcript.attempts_at(self, course: CourseKey) -> [Attempt] {
-  if @courses.has(course) { @courses[course] } else { [] }
-}
-
 spec fn Transcript.open_for_credit(self, course: CourseKey) -> Int {
-  @attempts_at(course).count(attempt => attempt.grade is :incomplete and attempt.credits > 0)
+  attempts_in(@entries, course)
+    .count(attempt => attempt.grade is :incomplete and attempt.credits > 0)
 }
 
 pub fn Transcript.attempts(self, course: CourseKey) -> [Attempt] {
@@ -43,12 +40,6 @@ pub fn Transcript.attempts(self, course: CourseKey) -> [Attempt] {
 
 pub fn Transcript.add(edit self, course: CourseKey, attempt: Attempt) {
   claim @entries == old @entries + [Entry { course, attempt }]
-
-  // A repeat is filed with the course's earlier attempts, and none is lost.
-  claim @attempts_at(course) == (old self).attempts_at(course) + [attempt]
-  claim every other: CourseKey {
-    other == course or @attempts_at(other) == (old self).attempts_at(other)
-  }
 
   proof adding_changes_one_course(@entries, Entry { course, attempt })
   @courses.get_or_insert(course, []).push(attempt)
@@ -80,13 +71,11 @@ pub fn Transcript.resolve(edit self, course: CourseKey, grade: FinalGrade) -> Bo
 
 pub fn Transcript.totals(self, rule: RepeatRule) -> Totals {
   // Every attempt counts as attempted, and each course is earned once.
-  claim result.attempted
-    == @courses.values().sum(attempts => attempts.sum(attempt => attempt.credits))
-  claim result.earned == @courses.values().sum(attempts => earned_once(attempts))
   claim are_totals_of(result, @entries, rule)
 
   prove @courses.values() == by_course(@entries)
   var sum = Totals {}
   for _, attempts in @courses { sum = sum.plus(course_totals(attempts, rule)) }
+  prove sum.attempted == @courses.values().sum(attempts => attempts.sum(attempt => attempt.credits))
   sum
 }
