@@ -53,8 +53,7 @@ pub spec fn Assessment.is_of(self, policy: Policy, student: Student) -> Bool {
 pub spec fn Assessment.has_recovery_for(self, policy: Policy, student: Student) -> Bool {
   limits = policy.recovery else return @recovery is none
   if @standing is :good and policy.is_satisfied_by(@overall()) { return @recovery is none }
-  @recovery is some(found)
-    and found.is_shortest(policy, limits, @baseline, student.next_load, @standing)
+  @recovery is some(found) and found.is_of(policy, limits, @baseline, student.next_load, @standing)
 }
 
 pub spec fn Assessment.has_forecast_for(self, policy: Policy, student: Student) -> Bool {

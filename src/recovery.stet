@@ -65,7 +65,9 @@ pub spec fn can_fit(
   recovers(policy, baseline, terms, load, max_gpa.units, load)
 }
 
-pub spec fn Recovery.is_shortest(
+// Whether this is the shortest plan, with the least targets and the term after which it loses aid,
+// or else says rightly that none fits.
+pub spec fn Recovery.is_of(
   self,
   policy: Policy,
   limits: RecoveryLimits,
@@ -95,16 +97,13 @@ pub fn propose(
   planned: Load?,
   standing: Standing,
 ) -> Recovery {
-  claim result.is_shortest(policy, limits, baseline, planned, standing)
+  claim result.is_of(policy, limits, baseline, planned, standing)
 
   // Every length is tried, since the credit limit can rule out a plan that's longer than one that
   // fits.
   for terms in 1..=limits.max_terms {
-    if plan_over(policy, limits.max_gpa, baseline, planned, terms) is some(proposal) {
-      return :proposed(Proposal {
-        ..proposal,
-        loses_aid_after: terms_until_suspension(standing, terms),
-      })
+    if plan_over(policy, limits.max_gpa, baseline, planned, standing, terms) is some(proposal) {
+      return :proposed(proposal)
     }
   }
 
@@ -128,11 +127,14 @@ fn plan_over(
   max_gpa: Gpa,
   baseline: Totals,
   planned: Load?,
+  standing: Standing,
   terms: TermCount,
 ) -> Proposal? {
   claim (result is not none) == can_fit(policy, max_gpa, baseline, planned, terms)
   claim if result is some(proposal) {
-    proposal.plan.min_gpa <= max_gpa and proposal.is_least(policy, baseline, planned, terms)
+    proposal.plan.min_gpa <= max_gpa
+      and proposal.is_least(policy, baseline, planned, terms)
+      and proposal.loses_aid_after == terms_until_suspension(standing, terms)
   }
 
   load = term_load(policy, baseline, planned, terms)
@@ -146,10 +148,14 @@ fn plan_over(
   to_pass = try credits_needed(policy, baseline, together)
   min_credits = max(to_pass.div(terms, :up), least_share(load, policy.min_completion))
   min_completion = Percent.units(min_credits.units * 10_000 / load.units)
-  Proposal { plan: Plan { min_gpa, min_completion, min_credits, terms }, load }
+  Proposal {
+    plan: Plan { min_gpa, min_completion, min_credits, terms },
+    load,
+    loses_aid_after: terms_until_suspension(standing, terms),
+  }
 }
 
-pub proof fn only_one_is_shortest(
+pub proof fn only_one_recovery(
   policy: Policy,
   limits: RecoveryLimits,
   baseline: Totals,
@@ -158,8 +164,8 @@ pub proof fn only_one_is_shortest(
   a: Recovery,
   b: Recovery,
 ) {
-  require a.is_shortest(policy, limits, baseline, planned, standing)
-  require b.is_shortest(policy, limits, baseline, planned, standing)
+  require a.is_of(policy, limits, baseline, planned, standing)
+  require b.is_of(policy, limits, baseline, planned, standing)
 
   claim a == b
 

@@ -16,7 +16,7 @@ import ./policy { Policy, RecoveryLimits, Standard }
 import ./posting { can_post, given_in, record_is_as_given, record_of, with_late_grades }
 import ./progress { Assessment }
 import ./records { CourseResult, Student, Term }
-import ./recovery { Proposal, can_fit, larger_load_fits, only_one_is_shortest }
+import ./recovery { Proposal, can_fit, larger_load_fits, only_one_recovery }
 import ./repeats { earned_units }
 import ./row_order {
   is_reordering, reordering_keeps_replaced, reordering_keeps_review, reviews_agree,
@@ -306,9 +306,7 @@ pub proof fn order_of_rows_changes_nothing(
   if policy.recovery is some(limits)
       and assessed.recovery is some(a)
       and reassessed.recovery is some(b) {
-    only_one_is_shortest(
-      policy, limits, assessed.baseline, student.next_load, assessed.standing, a, b,
-    )
+    only_one_recovery(policy, limits, assessed.baseline, student.next_load, assessed.standing, a, b)
   }
 
   if assessed.standing is :probation(some(plan))
