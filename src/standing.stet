@@ -145,7 +145,7 @@ pub fn after_term(
   before: Standing,
   term: Totals,
   shortfalls: [Standard],
-  has_late_grades: Bool = false,
+  has_late_grades: Bool,
 ) -> Decision {
   spec studied = term.attempted > 0
   spec is_restored =
