@@ -132,15 +132,19 @@ fn plan_targets(plan: Plan) -> Text {
     some(terms) => "To meet the plan in each of the next {terms} terms"
   }
 
-  var targets: List<Text> = [
+  "{heading}:\n" + indented(target_lines(plan, with_credits: plan.min_credits > 0))
+}
+
+fn target_lines(plan: Plan, with_credits: Bool) -> List<Text> {
+  var lines: List<Text> = [
     "Term GPA: at least {plan.min_gpa}",
     "Term completion: at least {percent(plan.min_completion)}",
   ]
-  if plan.min_credits > 0 {
-    targets.push("Credits to pass: at least {credits(plan.min_credits)}")
+  if with_credits {
+    lines.push("Credits to pass: at least {credits(plan.min_credits)}")
   }
 
-  "{heading}:\n" + indented(targets)
+  lines
 }
 
 fn plan_shortfalls(policy: Policy, forecast: Forecast) -> Text {
@@ -184,12 +188,8 @@ fn recovery_plan(recovery: Recovery) -> Text {
   plan = proposal.plan
   terms = plan.terms else panic("a proposed plan has a number of terms")
   length = "{term_count(terms)} of {credits(proposal.load)} credits"
-  var lines: List<Text> = [
-    "Term GPA: at least {plan.min_gpa}",
-    "Term completion: at least {percent(plan.min_completion)}",
-    "Credits to pass: at least {credits(plan.min_credits)}",
-    assumptions,
-  ]
+  var lines = target_lines(plan, with_credits: true)
+  lines.push(assumptions)
   if proposal.loses_aid_after is some(with_aid) {
     lines.push(
       "Just meeting it loses aid after {term_count(with_aid)}, unless an appeal is then approved"
