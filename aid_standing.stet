@@ -5,7 +5,6 @@ import json
 import ./src/cohort
 import ./src/forecast
 import ./src/grades
-import ./src/history
 import ./src/names
 import ./src/needs
 import ./src/policy as policies
@@ -16,7 +15,9 @@ import ./src/recovery
 import ./src/repeats
 import ./src/report
 import ./src/retakes
+import ./src/review
 import ./src/standing
+import ./src/term_rows
 import ./src/totals
 import ./src/units
 
@@ -63,7 +64,7 @@ pub type Plan = standing.Plan
 
 // What it gets back.
 pub type Assessment = progress.Assessment
-pub type TermReview = history.TermReview
+pub type TermReview = review.TermReview
 pub type Standing = standing.Standing
 pub type Reason = standing.Reason
 pub type Standard = policies.Standard
@@ -73,9 +74,9 @@ pub type Needs = needs.Needs
 pub type Recovery = recovery.Recovery
 pub type Proposal = recovery.Proposal
 pub type Forecast = forecast.Forecast
-pub type NothingToResolve = history.NothingToResolve
-pub type ListedTwice = history.ListedTwice
-pub type TransferredTwice = history.TransferredTwice
+pub type NothingToResolve = term_rows.NothingToResolve
+pub type ListedTwice = term_rows.ListedTwice
+pub type TransferredTwice = term_rows.TransferredTwice
 pub type InvalidRetakes = retakes.InvalidRetakes
 pub type RetakeFault = retakes.RetakeFault
 

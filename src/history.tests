@@ -3,7 +3,9 @@ import ./names { Name }
 import ./records { Resolution }
 import ./repeats { RepeatRule }
 import ./samples { recovering, resolving, term_of, term_with, transfers_of, usual }
-import ./standing { Plan }
+import ./standing { Plan, Reason, Standing }
+import ./term_rows { ListedTwice, NothingToResolve, TransferredTwice }
+import ./totals { Totals }
 import ./units { Credits }
 
 fn reasons(terms: [Term], policy: Policy = usual) -> List<Reason> {

@@ -2,11 +2,11 @@
 // of its code, so that one slip can't change both.
 import ./forecast { Forecast }
 import ./grades { Grade }
-import ./history { TermReview }
 import ./policy { Policy, RecoveryLimits, Standard }
 import ./records { CourseResult, Student, Term }
 import ./recovery { Proposal, Recovery }
 import ./repeats { RepeatRule }
+import ./review { TermReview }
 import ./standing { Plan, Reason, Standing, TermCount }
 import ./totals { Totals }
 import ./units { Credits, Gpa, GradePoints, Percent }

@@ -1,12 +1,13 @@
 // The library's main call, which turns a student's record into a standing. It uses no ports.
 import ./forecast { Forecast, just_meeting }
-import ./history { TermReview, is_replay, replay, standing_after }
+import ./history { is_replay, replay, standing_after }
 import ./needs { Needs }
 import ./policy { Policy }
 import ./posting { can_post, record_of }
 import ./records { Student }
 import ./recovery { Recovery, propose }
 import ./retakes { are_allowed, check_retakes, replaced_by }
+import ./review { TermReview }
 import ./standing { Standing }
 import ./totals { Totals }
 import ./units { Credits }

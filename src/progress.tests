@@ -1,10 +1,10 @@
-import ./history { ListedTwice, NothingToResolve, TransferredTwice }
 import ./records { Term }
 import ./repeats { RepeatRule }
 import ./retakes { InvalidRetakes }
 import ./samples {
   recovering, resolving, retaking, suspended, term_of, term_with, transfers_of, usual, warned,
 }
+import ./term_rows { ListedTwice, NothingToResolve, TransferredTwice }
 
 test "a student with no terms is in good standing" {
   assessment = assess(usual, Student { id: "new", terms: [] })

@@ -2,11 +2,11 @@
 import printf { replace_control_chars }
 import unicode
 import ./forecast { Forecast }
-import ./history { TermReview }
 import ./needs { Needs }
 import ./policy { Policy, Standard }
 import ./progress { Assessment }
 import ./recovery { Recovery }
+import ./review { TermReview }
 import ./standing { Appeal, Plan, PlanTarget, Reason, Standing }
 import ./totals { Totals }
 import ./units { Credits, Gpa, Percent }

@@ -4,7 +4,7 @@ import ./entries {
   late_grade_changes_one_course, open_attempt, with_late_grade,
 }
 import ./grades { Grade }
-import ./history { TermReview, is_replay }
+import ./history { is_replay }
 import ./policy { Policy }
 import ./posting { entries_for, given_in, lists_each_once, record_of, with_late_grades }
 import ./records { CourseResult, Resolution, Retake, Term }
@@ -12,6 +12,7 @@ import ./repeats {
   RepeatRule, earnable_units, earned_units, gpa_points, gpa_units, highest_value, latest_value,
 }
 import ./retakes { replaced_by }
+import ./review { TermReview }
 import ./totals { Attempt, Totals }
 import ./transcript { CourseKey, course_key }
 

@@ -4,9 +4,6 @@ import ./failures { failures_gain_nothing, has_no_points, late_failures_gain_not
 import ./forecast {
   Forecast, least_to_pass, no_shortfalls_means_restored, only_one_forecast, restores,
 }
-import ./history {
-  TermReview, aid_runs_out, no_two_warning_terms, plan_keeps_aid, suspension_outlasts_terms_off,
-}
 import ./later_terms { are_as_planned, is_sum_after, passed_units, planned_terms_add_up }
 import ./lost_credits {
   attempted_in, late_grades_win_nothing, lost_credits_stay_lost, new_passes_are_earned,
@@ -18,10 +15,12 @@ import ./progress { Assessment }
 import ./records { CourseResult, Student, Term }
 import ./recovery { Proposal, can_fit, larger_load_fits, only_one_recovery }
 import ./repeats { earned_units }
+import ./review { TermReview }
 import ./row_order {
   is_reordering, reordering_keeps_replaced, reordering_keeps_review, reviews_agree,
 }
-import ./standing { Plan, TermCount }
+import ./standing { Plan }
+import ./standing_runs
 import ./totals { Totals, point_units }
 
 // Rule 1. Every course and transfer given is attempted, and each course earns only its largest
@@ -54,7 +53,9 @@ pub proof fn never_warned_twice(
   claim not (assessed.terms[first].during is :warning and assessed.terms[next].during is :warning)
 
   study_is_as_given(policy, student, assessed)
-  if assessed.terms[first].during is :warning { no_two_warning_terms(assessed.terms, first, next) }
+  if assessed.terms[first].during is :warning {
+    standing_runs.no_two_warning_terms(assessed.terms, first, next)
+  }
 }
 
 // Rule 3. Without an approved appeal, a suspension outlasts any number of terms off, whatever
@@ -75,7 +76,7 @@ pub proof fn sitting_out_keeps_suspension(
   claim assessed.terms[last].during is :suspended and assessed.terms[last].after is :suspended
 
   study_is_as_given(policy, student, assessed)
-  suspension_outlasts_terms_off(assessed.terms, first, last - 1)
+  standing_runs.suspension_outlasts_terms_off(assessed.terms, first, last - 1)
 }
 
 // Rule 4. Once a suspended student's plan is approved, they're on probation in every term that it
@@ -105,7 +106,7 @@ pub proof fn meeting_the_plan_keeps_aid(
   claim assessed.terms[last].during.has_aid()
 
   study_is_as_given(policy, student, assessed)
-  plan_keeps_aid(assessed.terms, plan, first, last)
+  standing_runs.plan_keeps_aid(assessed.terms, plan, first, last)
 }
 
 // Rule 5. A term of study ends in good standing just when the record so far meets every standard.
@@ -608,7 +609,7 @@ pub proof fn proposal_says_when_aid_is_lost(
     )
   }
 
-  aid_runs_out(reassessed.terms, start)
+  standing_runs.aid_runs_out(reassessed.terms, start)
   later_terms_change_no_earlier_standing(policy, student, assessed, later, reassessed, start)
   prove assessed.standing == (if start == 0 { :good } else { reassessed.terms[start - 1].after })
 }
