@@ -1,5 +1,5 @@
 // What the claims mean by a student's record: a plain list of attempts, and what it adds up to.
-// None of this runs.
+// The code uses Entry, but none of the rest runs.
 import ./grades { Grade }
 import ./repeats { RepeatRule, earnable_units, earned_units, gpa_points, gpa_units }
 import ./totals { Attempt, Totals }

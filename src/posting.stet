@@ -45,24 +45,13 @@ pub spec fn can_resolve(entries: [Entry], resolved: [Resolution]) -> Bool {
   }
 }
 
-// Whether no two rows that have credits are for the same course.
-pub spec fn lists_each_once(rows: [CourseResult]) -> Bool {
-  every later in 0..rows.size {
+// Whether no two entries that have credits are for the same course.
+pub spec fn lists_each_once(entries: [Entry]) -> Bool {
+  every later in 0..entries.size {
     every at in 0..later {
-      rows[at].credits == 0
-        or rows[later].credits == 0
-        or course_key(rows[at].course) != course_key(rows[later].course)
-    }
-  }
-}
-
-// The same, of a term's transfers.
-pub spec fn transfers_each_once(rows: [Transfer]) -> Bool {
-  every later in 0..rows.size {
-    every at in 0..later {
-      rows[at].credits == 0
-        or rows[later].credits == 0
-        or course_key(rows[at].course) != course_key(rows[later].course)
+      entries[at].attempt.credits == 0
+        or entries[later].attempt.credits == 0
+        or entries[at].course != entries[later].course
     }
   }
 }
@@ -70,8 +59,8 @@ pub spec fn transfers_each_once(rows: [Transfer]) -> Bool {
 pub spec fn can_post(terms: [Term]) -> Bool {
   every at in 0..terms.size {
     can_resolve(record_of(terms[..at]), terms[at].resolved)
-      and transfers_each_once(terms[at].transfers)
-      and lists_each_once(terms[at].courses)
+      and lists_each_once(transferred(terms[at].transfers))
+      and lists_each_once(entries_for(terms[at].courses))
   }
 }
 

@@ -52,7 +52,7 @@ pub proof fn reordering_keeps_review(
   of_b: [TermReview],
   at: Int,
 ) {
-  require is_reordering(a, b), every term in a { lists_each_once(term.courses) }
+  require is_reordering(a, b), every term in a { lists_each_once(entries_for(term.courses)) }
   require is_replay(of_a, policy, a), is_replay(of_b, policy, b), 0 <= at < a.size
 
   claim reviews_agree(of_a[at], of_b[at])
@@ -87,7 +87,7 @@ proof fn reordering_keeps_totals(
   of_a: Totals,
   of_b: Totals,
 ) {
-  require is_reordering(a, b), every term in a { lists_each_once(term.courses) }
+  require is_reordering(a, b), every term in a { lists_each_once(entries_for(term.courses)) }
   require are_totals_of(of_a, record_of(a), rule), are_totals_of(of_b, record_of(b), rule)
 
   claim of_a == of_b
@@ -99,7 +99,7 @@ proof fn reordering_keeps_totals(
 }
 
 pub proof fn reordering_keeps_replaced(a: [Term], b: [Term], retakes: [Retake], rule: RepeatRule) {
-  require is_reordering(a, b), every term in a { lists_each_once(term.courses) }
+  require is_reordering(a, b), every term in a { lists_each_once(entries_for(term.courses)) }
 
   claim replaced_by(retakes, record_of(a), rule) == replaced_by(retakes, record_of(b), rule)
 
@@ -114,7 +114,7 @@ pub proof fn reordering_keeps_replaced(a: [Term], b: [Term], retakes: [Retake], 
 }
 
 proof fn records_are_alike(a: [Term], b: [Term]) {
-  require is_reordering(a, b), every term in a { lists_each_once(term.courses) }
+  require is_reordering(a, b), every term in a { lists_each_once(entries_for(term.courses)) }
 
   claim are_alike(record_of(a), record_of(b))
 
@@ -142,7 +142,7 @@ proof fn records_are_alike(a: [Term], b: [Term]) {
 
 // A course has at most one row with credits, so that has no other to change places with.
 proof fn rows_are_alike(a: [CourseResult], b: [CourseResult]) {
-  require is_permutation(a, b), lists_each_once(a)
+  require is_permutation(a, b), lists_each_once(entries_for(a))
 
   claim are_alike(entries_for(a), entries_for(b))
 
@@ -160,7 +160,7 @@ proof fn rows_are_alike(a: [CourseResult], b: [CourseResult]) {
 }
 
 proof fn one_row_has_credits(rows: [CourseResult], course: CourseKey) {
-  require lists_each_once(rows)
+  require lists_each_once(entries_for(rows))
 
   claim for_credit(attempts_in(entries_for(rows), course)).size
     == Int(rows.any(row => row.credits > 0 and course_key(row.course) == course))

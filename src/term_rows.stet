@@ -1,13 +1,13 @@
 // Posts a term's late grades, transfers and courses to the transcript, or refuses them. The spec of
 // this is in posting.stet.
+import ./entries { Entry }
 import ./posting {
-  can_resolve, entries_for, given_in, lists_each_once, transferred, transfers_each_once,
-  with_late_grades,
+  can_resolve, entries_for, given_in, lists_each_once, transferred, with_late_grades,
 }
 import ./records { Term }
+import ./standing_runs
 import ./totals { Attempt }
 import ./transcript { CourseKey, Transcript, course_key }
-import ./standing_runs
 
 pub data NothingToResolve { term: Text, course: Text }
 
@@ -34,8 +34,8 @@ pub TransferredTwice is Shown {
 pub fn post(edit transcript: Transcript, term: Term) {
   claim succeeds
     == (can_resolve(old transcript.entries, term.resolved)
-      and transfers_each_once(term.transfers)
-      and lists_each_once(term.courses))
+      and lists_each_once(transferred(term.transfers))
+      and lists_each_once(entries_for(term.courses)))
   claim if succeeds {
     transcript.entries == with_late_grades(old transcript.entries, term.resolved) + given_in(term)
   }
@@ -48,52 +48,53 @@ pub fn post(edit transcript: Transcript, term: Term) {
     }
   }
 
-  post_transfers(edit transcript, term)
-  post_courses(edit transcript, term)
-}
+  second_transfer = post_rows(edit transcript, term.transfers, moved => Entry {
+    course: course_key(moved.course),
+    attempt: Attempt { credits: moved.credits, grade: :pass },
+  })
 
-fn post_transfers(edit transcript: Transcript, term: Term) {
-  claim succeeds == transfers_each_once(term.transfers)
-  claim if succeeds {
-    transcript.entries == old transcript.entries + transferred(term.transfers)
+  if second_transfer is some(at) {
+    fail TransferredTwice { term: term.name, course: term.transfers[at].course }
   }
 
-  var with_credits = Set<CourseKey>()
-  for at, moved in term.transfers {
-    invariant transfers_each_once(term.transfers[..at])
-    invariant every key: CourseKey {
-      with_credits.has(key)
-        == term.transfers[..at].any(row => row.credits > 0 and course_key(row.course) == key)
-    }
+  second_listing = post_rows(edit transcript, term.courses, taken => Entry {
+    course: course_key(taken.course),
+    attempt: taken.attempt(),
+  })
 
-    course = course_key(moved.course)
-    if moved.credits > 0 and not with_credits.add(course) {
-      fail TransferredTwice { term: term.name, course: moved.course }
-    }
-
-    transcript.add(course, Attempt { credits: moved.credits, grade: :pass })
+  if second_listing is some(at) {
+    fail ListedTwice { term: term.name, course: term.courses[at].course }
   }
 }
 
-fn post_courses(edit transcript: Transcript, term: Term) {
-  claim succeeds == lists_each_once(term.courses)
-  claim if succeeds {
-    transcript.entries == old transcript.entries + entries_for(term.courses)
+// Adds each row's entry. If a second row has credits for a course, it stops and returns where.
+fn post_rows<Row>(
+  edit transcript: Transcript,
+  rows: [Row],
+  entry_for: pure fn(Row) -> Entry,
+) -> Size? {
+  spec added = rows.map(row => entry_for(row))
+
+  claim (result is none) == lists_each_once(added)
+  claim if result is some(at) {
+    at < rows.size
+  } else {
+    transcript.entries == old transcript.entries + added
   }
 
   var with_credits = Set<CourseKey>()
-  for at, taken in term.courses {
-    invariant transcript.entries == old transcript.entries + entries_for(term.courses[..at])
+  for at, row in rows {
+    invariant transcript.entries == old transcript.entries + added[..at]
+    invariant lists_each_once(added[..at])
     invariant every key: CourseKey {
       with_credits.has(key)
-        == term.courses[..at].any(row => row.credits > 0 and course_key(row.course) == key)
+        == added[..at].any(done => done.attempt.credits > 0 and done.course == key)
     }
 
-    course = course_key(taken.course)
-    if taken.credits > 0 and not with_credits.add(course) {
-      fail ListedTwice { term: term.name, course: taken.course }
-    }
-
-    transcript.add(course, taken.attempt())
+    entry = entry_for(row)
+    if entry.attempt.credits > 0 and not with_credits.add(entry.course) { return at }
+    transcript.add(entry.course, entry.attempt)
   }
+
+  none
 }
