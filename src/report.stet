@@ -132,19 +132,17 @@ fn plan_targets(plan: Plan) -> Text {
     some(terms) => "To meet the plan in each of the next {terms} terms"
   }
 
-  "{heading}:\n" + indented(target_lines(plan, with_credits: plan.min_credits > 0))
+  "{heading}:\n" + target_lines(plan, with_credits: plan.min_credits > 0)
 }
 
-fn target_lines(plan: Plan, with_credits: Bool) -> List<Text> {
-  var lines: List<Text> = [
-    "Term GPA: at least {plan.min_gpa}",
-    "Term completion: at least {percent(plan.min_completion)}",
-  ]
+fn target_lines(plan: Plan, with_credits: Bool) -> Text {
+  var text = "  Term GPA: at least {plan.min_gpa}\n"
+  text.add("  Term completion: at least {percent(plan.min_completion)}\n")
   if with_credits {
-    lines.push("Credits to pass: at least {credits(plan.min_credits)}")
+    text.add("  Credits to pass: at least {credits(plan.min_credits)}\n")
   }
 
-  lines
+  text
 }
 
 fn plan_shortfalls(policy: Policy, forecast: Forecast) -> Text {
@@ -188,15 +186,16 @@ fn recovery_plan(recovery: Recovery) -> Text {
   plan = proposal.plan
   terms = plan.terms else panic("a proposed plan has a number of terms")
   length = "{term_count(terms)} of {credits(proposal.load)} credits"
-  var lines = target_lines(plan, with_credits: true)
-  lines.push(assumptions)
+  var cautions: List<Text> = [assumptions]
   if proposal.loses_aid_after is some(with_aid) {
-    lines.push(
+    cautions.push(
       "Just meeting it loses aid after {term_count(with_aid)}, unless an appeal is then approved"
     )
   }
 
-  "Shortest recovery plan: {length}, all with letter grades\n" + indented(lines)
+  "Shortest recovery plan: {length}, all with letter grades\n"
+    + target_lines(plan, with_credits: true)
+    + indented(cautions)
 }
 
 fn at_least(figure: Text?) -> Text {
