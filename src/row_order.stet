@@ -44,7 +44,22 @@ spec fn are_alike(a: [Entry], b: [Entry]) -> Bool {
     }
 }
 
-pub proof fn reordering_keeps_review(
+pub proof fn reordering_keeps_reviews(
+  policy: Policy,
+  a: [Term],
+  b: [Term],
+  of_a: [TermReview],
+  of_b: [TermReview],
+) {
+  require is_reordering(a, b), every term in a { lists_each_once(entries_for(term.courses)) }
+  require is_replay(of_a, policy, a), is_replay(of_b, policy, b)
+
+  claim every at in 0..a.size { reviews_agree(of_a[at], of_b[at]) } by {
+    reordering_keeps_review(policy, a, b, of_a, of_b, at)
+  }
+}
+
+proof fn reordering_keeps_review(
   policy: Policy,
   a: [Term],
   b: [Term],

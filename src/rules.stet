@@ -1,10 +1,13 @@
 // The rules in NOTES.md, proved of what `assess` returns for a student's record. None of this runs.
+import ./assessments {
+  limit_was_always_kept, only_one_outlook, overall_is_of_record, shared_terms_keep_reviews,
+  study_is_as_given,
+}
+import ./continuations { future_adds_up, letter_grades_are_all_graded, short_until_the_end }
 import ./entries { attempts_in, courses_in, are_new, are_totals_of }
 import ./failures { failures_gain_nothing, has_no_points, late_failures_gain_nothing }
-import ./forecast {
-  Forecast, least_to_pass, no_shortfalls_means_restored, only_one_forecast, restores,
-}
-import ./later_terms { are_as_planned, is_sum_after, passed_units, planned_terms_add_up }
+import ./forecast { Forecast, least_to_pass, no_shortfalls_means_restored, restores }
+import ./later_terms { are_as_planned, passed_units }
 import ./lost_credits {
   attempted_in, late_grades_win_nothing, lost_credits_stay_lost, new_passes_are_earned,
 }
@@ -13,11 +16,10 @@ import ./policy { Policy, RecoveryLimits, Standard }
 import ./posting { can_post, given_in, record_is_as_given, record_of, with_late_grades }
 import ./progress { Assessment }
 import ./records { CourseResult, Student, Term }
-import ./recovery { Proposal, can_fit, larger_load_fits, only_one_recovery }
+import ./recovery { Proposal, can_fit }
 import ./repeats { earned_units }
-import ./review { TermReview }
 import ./row_order {
-  is_reordering, reordering_keeps_replaced, reordering_keeps_review, reviews_agree,
+  is_reordering, reordering_keeps_replaced, reordering_keeps_reviews, reviews_agree,
 }
 import ./standing { Plan }
 import ./standing_runs
@@ -294,28 +296,9 @@ pub proof fn order_of_rows_changes_nothing(
   claim assessed.recovery == reassessed.recovery
   claim assessed.plan_forecast == reassessed.plan_forecast
 
-  prove every at in 0..student.terms.size {
-    reviews_agree(assessed.terms[at], reassessed.terms[at])
-  } by {
-    reordering_keeps_review(
-      policy, student.terms, other.terms, assessed.terms, reassessed.terms, at,
-    )
-  }
-
+  reordering_keeps_reviews(policy, student.terms, other.terms, assessed.terms, reassessed.terms)
   reordering_keeps_replaced(student.terms, other.terms, student.next_retakes, policy.repeats)
-  prove assessed.baseline == reassessed.baseline
-  if policy.recovery is some(limits)
-      and assessed.recovery is some(a)
-      and reassessed.recovery is some(b) {
-    only_one_recovery(policy, limits, assessed.baseline, student.next_load, assessed.standing, a, b)
-  }
-
-  if assessed.standing is :probation(some(plan))
-      and plan.terms is some(terms)
-      and assessed.plan_forecast is some(a)
-      and reassessed.plan_forecast is some(b) {
-    only_one_forecast(policy, plan, terms, assessed.baseline, student.next_load, a, b)
-  }
+  only_one_outlook(policy, student, assessed, other, reassessed)
 }
 
 // Rule 10. An approved appeal lifts a suspension, or puts its plan in force for its term, or else
@@ -438,13 +421,7 @@ pub proof fn planning_changes_no_standing(
     reviews_agree(assessed.terms[at], reassessed.terms[at])
   }
 
-  prove every at in 0..student.terms.size {
-    reviews_agree(assessed.terms[at], reassessed.terms[at])
-  } by {
-    reordering_keeps_review(
-      policy, student.terms, other.terms, assessed.terms, reassessed.terms, at,
-    )
-  }
+  reordering_keeps_reviews(policy, student.terms, other.terms, assessed.terms, reassessed.terms)
 }
 
 // Rule 14. A term off restores good standing only if it posts a late grade and the record then
@@ -491,14 +468,9 @@ pub proof fn later_terms_change_no_earlier_standing(
 
   claim every at in 0..shared { reviews_agree(assessed.terms[at], reassessed.terms[at]) }
 
-  if shared > 0 {
-    later_terms_change_no_earlier_standing(policy, student, assessed, other, reassessed, shared - 1)
-    prove student.terms[shared - 1] == other.terms[shared - 1]
-    prove assessed.terms[shared - 1].overall == reassessed.terms[shared - 1].overall
-    prove assessed.terms[shared - 1].term == reassessed.terms[shared - 1].term
-    prove assessed.terms[shared - 1].during == reassessed.terms[shared - 1].during
-    prove reviews_agree(assessed.terms[shared - 1], reassessed.terms[shared - 1])
-  }
+  shared_terms_keep_reviews(
+    policy, student.terms, other.terms, assessed.terms, reassessed.terms, shared,
+  )
 }
 
 // Rule 16. If just meeting an approved plan, on the forecast's load, ends any of its remaining
@@ -660,118 +632,4 @@ pub proof fn forecast_comes_true(
   future_adds_up(policy, student, assessed, future, forecast.load.units, later, reassessed)
   sum_bounds(future, term => point_units(term.own_attempts()), points, points)
   sum_bounds(future, term => passed_units(term.own_attempts()), passed, passed)
-}
-
-proof fn future_adds_up(
-  policy: Policy,
-  student: Student,
-  assessed: Assessment,
-  future: [Term],
-  load: Int,
-  later: Student,
-  reassessed: Assessment,
-) {
-  require later.terms == student.terms + future, future.size > 0, load > 0
-  require assessed.is_of(policy, student), reassessed.is_of(policy, later)
-  require are_as_planned(future, student, load)
-
-  claim is_sum_after(reassessed.overall(), assessed.baseline, future, load)
-  claim (reassessed.standing is :good) == policy.is_satisfied_by(reassessed.overall())
-
-  spec last = later.terms.size - 1
-  overall_is_of_record(policy, student, assessed)
-  planned_terms_add_up(
-    student,
-    future,
-    load,
-    policy.repeats,
-    assessed.overall(),
-    assessed.baseline,
-    reassessed.overall(),
-  )
-  good_standing_is_earned(policy, later, reassessed, last)
-}
-
-// Fewer terms than a proposal has, on its load, leave a student short of the standards.
-proof fn short_until_the_end(
-  policy: Policy,
-  student: Student,
-  assessed: Assessment,
-  limits: RecoveryLimits,
-  proposal: Proposal,
-  so_far: [Term],
-  overall: Totals,
-) {
-  spec load = proposal.load.units
-
-  require assessed.is_of(policy, student)
-  require policy.recovery == limits, assessed.recovery == :proposed(proposal)
-  require proposal.plan.terms is some(terms) and 1 <= so_far.size < terms
-  require are_as_planned(so_far, student, load)
-  require every term in so_far {
-    point_units(term.own_attempts()) <= limits.max_gpa.units * load
-  }
-
-  require are_totals_of(overall, record_of(student.terms + so_far), policy.repeats)
-
-  claim not policy.is_satisfied_by(overall)
-
-  overall_is_of_record(policy, student, assessed)
-  planned_terms_add_up(
-    student,
-    so_far,
-    load,
-    policy.repeats,
-    assessed.overall(),
-    assessed.baseline,
-    overall,
-  )
-  sum_bounds(so_far, term => point_units(term.own_attempts()), 0, limits.max_gpa.units * load)
-  sum_bounds(so_far, term => passed_units(term.own_attempts()), 0, load)
-  if policy.is_satisfied_by(overall) and proposal.plan.terms is some(terms) {
-    larger_load_fits(
-      policy, limits.max_gpa, assessed.baseline, student.next_load, so_far.size, terms,
-    )
-  }
-}
-
-proof fn limit_was_always_kept(policy: Policy, student: Student, assessed: Assessment, at: Size) {
-  require assessed.is_of(policy, student), at < student.terms.size
-  require policy.is_reached(:credit_limit, assessed.overall())
-
-  claim not assessed.terms[at].shortfalls.has(:credit_limit)
-
-  overall_is_of_record(policy, student, assessed)
-  lost_credits_stay_lost(student.terms, at + 1)
-}
-
-proof fn letter_grades_are_all_graded(term: Term, results: Totals) {
-  require results.is_sum_of(term.own_attempts()), term.transfers.is_empty()
-  require every taken in term.courses { taken.grade.value is not none }
-
-  claim results.attempted.units == term.given_units() and results.graded == results.attempted
-  claim results.pending == 0
-  claim if term.is_off() { results.attempted == 0 }
-}
-
-proof fn overall_is_of_record(policy: Policy, student: Student, assessed: Assessment) {
-  require assessed.is_of(policy, student)
-
-  claim are_totals_of(assessed.overall(), record_of(student.terms), policy.repeats)
-}
-
-proof fn study_is_as_given(policy: Policy, student: Student, assessed: Assessment) {
-  require assessed.is_of(policy, student)
-
-  claim every at in 0..student.terms.size {
-    assessed.terms[at].studied() == not student.terms[at].is_off()
-  } by {
-    study_takes_credits(assessed.terms[at], student.terms[at])
-  }
-}
-
-proof fn study_takes_credits(review: TermReview, term: Term) {
-  require review.is_about(term)
-
-  claim review.studied() == not term.is_off()
 }
