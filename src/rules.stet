@@ -14,7 +14,7 @@ import ./lost_credits {
 import ./needs { load_units, needs_are_exact }
 import ./policy { Policy, RecoveryLimits, Standard }
 import ./posting { can_post, given_in, record_is_as_given, record_of, with_late_grades }
-import ./progress { Assessment }
+import ./progress { Assessment, assess }
 import ./records { CourseResult, Student, Term }
 import ./recovery { Proposal, can_fit }
 import ./repeats { earned_units }
@@ -24,6 +24,7 @@ import ./row_order {
 import ./standing { Plan }
 import ./standing_runs
 import ./totals { Totals, point_units }
+import ./transcript { course_key }
 
 // Rule 1. Every course and transfer given is attempted, and each course earns only its largest
 // pass.
@@ -507,6 +508,23 @@ pub proof fn plan_that_restores_is_never_called_short(
   sum_bounds(future, term => passed_units(term.own_attempts()), passed, passed)
   no_shortfalls_means_restored(policy, plan, assessed.baseline, forecast)
   prove restores(policy, plan, future.size, assessed.baseline, forecast.load)
+}
+
+// Rule 17. No accepted term has two transfers with credits for one course.
+pub proof fn no_course_is_transferred_twice(
+  policy: Policy,
+  student: Student,
+  at: Size,
+  first: Size,
+  second: Size,
+) {
+  require assess(policy, student) returns _, at < student.terms.size
+
+  spec rows = student.terms[at].transfers
+
+  require first < second < rows.size, rows[first].credits > 0, rows[second].credits > 0
+
+  claim course_key(rows[first].course) != course_key(rows[second].course)
 }
 
 // Rule 18. A student with aid and no approved plan, who meets their proposal with no term's GPA
