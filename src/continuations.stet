@@ -1,92 +1,62 @@
-// Lemmas about a record that goes on with planned terms, for rules.stet. None of this runs.
-import ./assessments { overall_is_of_record, study_is_as_given }
-import ./entries { are_totals_of }
-import ./later_terms { are_as_planned, is_sum_after, passed_units, planned_terms_add_up }
-import ./policy { Policy, RecoveryLimits }
-import ./posting { record_of }
+// What the rules that look ahead mean by a record's going on with more terms. None of this runs.
+import ./forecast { least_to_pass }
+import ./later_terms { are_as_planned, passed_units }
+import ./policy { Policy }
 import ./progress { Assessment }
 import ./records { Student, Term }
-import ./recovery { Proposal, larger_load_fits }
+import ./recovery { Proposal }
+import ./standing { Plan }
 import ./standing_runs
-import ./totals { Totals, point_units }
+import ./totals { point_units }
+import ./units { Gpa, Load }
 
-pub proof fn future_adds_up(
+// A student's record now, and again after some future terms, each with its assessment.
+pub spec data Continuation {
   policy: Policy,
   student: Student,
   assessed: Assessment,
-  future: [Term],
-  load: Int,
+  future: List<Term>,
   later: Student,
   reassessed: Assessment,
-) {
-  require later.terms == student.terms + future, future.size > 0, load > 0
-  require assessed.is_of(policy, student), reassessed.is_of(policy, later)
-  require are_as_planned(future, student, load)
-
-  claim is_sum_after(reassessed.overall(), assessed.baseline, future, load)
-  claim (reassessed.standing is :good) == policy.is_satisfied_by(reassessed.overall())
-
-  overall_is_of_record(policy, student, assessed)
-  planned_terms_add_up(
-    student,
-    future,
-    load,
-    policy.repeats,
-    assessed.overall(),
-    assessed.baseline,
-    reassessed.overall(),
-  )
-  study_is_as_given(policy, later, reassessed)
 }
 
-// Fewer terms than a proposal has, on its load, leave a student short of the standards.
-pub proof fn short_until_the_end(
-  policy: Policy,
-  student: Student,
-  assessed: Assessment,
-  limits: RecoveryLimits,
-  proposal: Proposal,
-  so_far: [Term],
-  overall: Totals,
-) {
-  spec load = proposal.load.units
-
-  require assessed.is_of(policy, student)
-  require policy.recovery == limits, assessed.recovery == :proposed(proposal)
-  require proposal.plan.terms is some(terms) and 1 <= so_far.size < terms
-  require are_as_planned(so_far, student, load)
-  require every term in so_far {
-    point_units(term.own_attempts()) <= limits.max_gpa.units * load
-  }
-
-  require are_totals_of(overall, record_of(student.terms + so_far), policy.repeats)
-
-  claim not policy.is_satisfied_by(overall)
-
-  overall_is_of_record(policy, student, assessed)
-  planned_terms_add_up(
-    student,
-    so_far,
-    load,
-    policy.repeats,
-    assessed.overall(),
-    assessed.baseline,
-    overall,
-  )
-  sum_bounds(so_far, term => point_units(term.own_attempts()), 0, limits.max_gpa.units * load)
-  sum_bounds(so_far, term => passed_units(term.own_attempts()), 0, load)
-  if policy.is_satisfied_by(overall) and proposal.plan.terms is some(terms) {
-    larger_load_fits(
-      policy, limits.max_gpa, assessed.baseline, student.next_load, so_far.size, terms,
-    )
-  }
+// Whether `later` is the student's record and then the future, and both were assessed.
+pub spec fn Continuation.is_assessed(self) -> Bool {
+  @later.terms == @student.terms + @future
+    and @assessed.is_of(@policy, @student)
+    and @reassessed.is_of(@policy, @later)
 }
 
-pub proof fn letter_grades_are_all_graded(term: Term, results: Totals) {
-  require results.is_sum_of(term.own_attempts()), term.transfers.is_empty()
-  require every taken in term.courses { taken.grade.value is not none }
+// The same, where each future term has this load, of retakes and new courses with letter grades.
+pub spec fn Continuation.is_planned(self, load: Int) -> Bool {
+  @is_assessed() and are_as_planned(@future, @student, load)
+}
 
-  claim results.attempted.units == term.given_units() and results.graded == results.attempted
-  claim results.pending == 0
-  claim if term.is_off() { results.attempted == 0 }
+// Whether the future is as planned after each of its terms, so that any retakes are in the first.
+pub spec fn Continuation.retakes_first(self, load: Int) -> Bool {
+  every done in 1..=@future.size { are_as_planned(@future[..done], @student, load) }
+}
+
+// Whether no future term on this load has a GPA above `max_gpa`.
+pub spec fn Continuation.stays_within(self, max_gpa: Gpa, load: Int) -> Bool {
+  every term in @future { point_units(term.own_attempts()) <= max_gpa.units * load }
+}
+
+// Whether the future is all of the proposal's terms, as planned, and each meets its targets.
+pub spec fn Continuation.meets(self, proposal: Proposal) -> Bool {
+  @is_planned(proposal.load.units)
+    and proposal.plan.terms is some(terms)
+    and terms == @future.size
+    and every review in @reassessed.terms[@student.terms.size..] {
+      proposal.plan.is_kept_in(review.term)
+    }
+}
+
+// Whether each future term is as planned, with exactly the plan's GPA and the fewest credits that
+// meet it.
+pub spec fn Continuation.just_meets(self, plan: Plan, load: Load) -> Bool {
+  @is_planned(load.units) and every term in @future {
+    point_units(term.own_attempts()) == plan.min_gpa.units * load.units
+      and passed_units(term.own_attempts()) == least_to_pass(plan, load)
+  }
 }

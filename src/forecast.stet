@@ -23,7 +23,7 @@ pub spec fn least_to_pass(plan: Plan, load: Load) -> Int {
 }
 
 // Whether the record meets the standard after just meeting the plan for this many terms.
-spec fn reaches(
+pub spec fn reaches(
   policy: Policy,
   standard: Standard,
   plan: Plan,
@@ -212,6 +212,20 @@ pub proof fn no_shortfalls_means_restored(
 
   claim forecast.shortfalls.is_empty()
     == restores(policy, plan, forecast.terms, baseline, forecast.load)
+}
+
+pub proof fn shortfalls_are_unreached(
+  policy: Policy,
+  plan: Plan,
+  baseline: Totals,
+  forecast: Forecast,
+) {
+  require forecast.has_figures_for(policy, plan, baseline)
+
+  claim every standard: Standard {
+    forecast.shortfalls.has(standard)
+      == not reaches(policy, standard, plan, forecast.terms, baseline, forecast.load)
+  }
 }
 
 pub proof fn only_one_forecast(

@@ -1,29 +1,35 @@
 // The rules in NOTES.md, proved of what `assess` returns for a student's record. None of this runs.
+// A rule's `require` lines are its conditions, and its `claim` lines are what then holds. Those
+// that look ahead take a Continuation, whose conditions are defined in continuations.stet.
 import ./assessments {
-  limit_was_always_kept, only_one_outlook, overall_is_of_record, shared_terms_keep_reviews,
-  study_is_as_given,
+  only_one_outlook, overall_is_of_record, shared_terms_keep_reviews, study_is_as_given,
 }
-import ./continuations { future_adds_up, letter_grades_are_all_graded, short_until_the_end }
+import ./continuations { Continuation }
 import ./entries { attempts_in, courses_in, are_new, are_totals_of }
 import ./failures { failures_gain_nothing, has_no_points, late_failures_gain_nothing }
-import ./forecast { Forecast, least_to_pass, no_shortfalls_means_restored, restores }
-import ./later_terms { are_as_planned, passed_units }
+import ./forecast { Forecast, no_shortfalls_means_restored, restores, shortfalls_are_unreached }
 import ./lost_credits {
   attempted_in, late_grades_win_nothing, lost_credits_stay_lost, new_passes_are_earned,
 }
 import ./needs { load_units, needs_are_exact }
+import ./planned_terms {
+  future_adds_up, future_follows_on, good_future_fits, just_meeting_adds_up,
+  letter_grades_are_all_graded, meeting_reaches_standards, short_until_the_end,
+}
 import ./policy { Policy, RecoveryLimits, Standard }
 import ./posting { can_post, given_in, record_is_as_given, record_of, with_late_grades }
 import ./progress { Assessment, assess }
 import ./records { CourseResult, Student, Term }
-import ./recovery { Proposal, can_fit }
+import ./recovery { Proposal }
 import ./repeats { earned_units }
 import ./row_order {
   is_reordering, reordering_keeps_replaced, reordering_keeps_reviews, reviews_agree,
 }
 import ./standing { Plan }
-import ./standing_runs
-import ./totals { Totals, point_units }
+import ./standing_runs {
+  aid_runs_out, no_two_warning_terms, plan_keeps_aid, suspension_outlasts_terms_off,
+}
+import ./totals { Totals }
 import ./transcript { course_key }
 
 // Rule 1. Every course and transfer given is attempted, and each course earns only its largest
@@ -56,9 +62,7 @@ pub proof fn never_warned_twice(
   claim not (assessed.terms[first].during is :warning and assessed.terms[next].during is :warning)
 
   study_is_as_given(policy, student, assessed)
-  if assessed.terms[first].during is :warning {
-    standing_runs.no_two_warning_terms(assessed.terms, first, next)
-  }
+  if assessed.terms[first].during is :warning { no_two_warning_terms(assessed.terms, first, next) }
 }
 
 // Rule 3. Without an approved appeal, a suspension outlasts any number of terms off, whatever
@@ -79,7 +83,7 @@ pub proof fn sitting_out_keeps_suspension(
   claim assessed.terms[last].during is :suspended and assessed.terms[last].after is :suspended
 
   study_is_as_given(policy, student, assessed)
-  standing_runs.suspension_outlasts_terms_off(assessed.terms, first, last - 1)
+  suspension_outlasts_terms_off(assessed.terms, first, last - 1)
 }
 
 // Rule 4. Once a suspended student's plan is approved, they're on probation in every term that it
@@ -109,7 +113,7 @@ pub proof fn meeting_the_plan_keeps_aid(
   claim assessed.terms[last].during.has_aid()
 
   study_is_as_given(policy, student, assessed)
-  standing_runs.plan_keeps_aid(assessed.terms, plan, first, last)
+  plan_keeps_aid(assessed.terms, plan, first, last)
 }
 
 // Rule 5. A term of study ends in good standing just when the record so far meets every standard.
@@ -133,90 +137,57 @@ pub proof fn good_standing_is_earned(
 
 // Rule 6, never too soon. Once finishing is called impossible, no later terms of any kind end with
 // the program's credits earned within the limit, and it's never called possible again.
-pub proof fn impossible_is_final(
-  policy: Policy,
-  student: Student,
-  assessed: Assessment,
-  later: Student,
-  reassessed: Assessment,
-) {
-  spec end = reassessed.overall()
+pub proof fn impossible_is_final(ahead: Continuation) {
+  spec end = ahead.reassessed.overall()
 
-  require student.terms.is_prefix_of(later.terms)
-  require assessed.is_of(policy, student), reassessed.is_of(policy, later)
-  require assessed.spare_credits < 0
+  require ahead.is_assessed(), ahead.assessed.spare_credits < 0
 
-  claim end.earned < policy.program_credits or end.attempted > policy.credit_limit
-  claim reassessed.spare_credits < 0
+  claim end.earned < ahead.policy.program_credits or end.attempted > ahead.policy.credit_limit
+  claim ahead.reassessed.spare_credits < 0
 
-  lost_credits_stay_lost(later.terms, student.terms.size)
+  lost_credits_stay_lost(ahead.later.terms, ahead.student.terms.size)
 }
 
 // Rule 6, never too late. Until finishing is called impossible, passing the open incompletes and
 // the credits to go, in new courses, earns the program's credits within the limit.
-pub proof fn credits_to_go_finish(
-  policy: Policy,
-  student: Student,
-  assessed: Assessment,
-  next: Term,
-  later: Student,
-  reassessed: Assessment,
-) {
-  spec record = record_of(student.terms)
-  spec end = reassessed.overall()
+pub proof fn credits_to_go_finish(ahead: Continuation, next: Term) {
+  spec record = record_of(ahead.student.terms)
+  spec end = ahead.reassessed.overall()
 
-  require later.terms == student.terms + [next]
-  require assessed.is_of(policy, student), reassessed.is_of(policy, later)
-  require assessed.spare_credits >= 0
+  require ahead.is_assessed(), ahead.future == [next], ahead.assessed.spare_credits >= 0
   require every late in next.resolved { late.grade.is_passing }, end.pending == 0
   require are_new(given_in(next), record), every taken in next.courses { taken.grade.is_passing }
-  require next.given_units() == assessed.credits_to_go.units
+  require next.given_units() == ahead.assessed.credits_to_go.units
 
-  claim end.earned >= policy.program_credits and end.attempted <= policy.credit_limit
+  claim end.earned >= ahead.policy.program_credits and end.attempted <= ahead.policy.credit_limit
 
-  overall_is_of_record(policy, student, assessed)
-  spec regraded = with_late_grades(record, next.resolved)
+  overall_is_of_record(ahead.policy, ahead.student, ahead.assessed)
   prove attempted_in(given_in(next)) == next.given_units()
   late_grades_win_nothing(record, next.resolved)
-  new_passes_are_earned(regraded, given_in(next))
+  new_passes_are_earned(with_late_grades(record, next.resolved), given_in(next))
 }
 
 // Rule 7. If the next term is the stated load, of the retakes and new courses with letter grades,
 // then the results asked for end it in good standing, and a hundredth less of either doesn't.
-pub proof fn needed_results_give_good_standing(
-  policy: Policy,
-  student: Student,
-  assessed: Assessment,
-  next: Term,
-  later: Student,
-  reassessed: Assessment,
-) {
-  spec results = reassessed.terms[student.terms.size].term
+pub proof fn needed_results_give_good_standing(ahead: Continuation, next: Term) {
+  spec asked = ahead.assessed.next_term
 
-  require later.terms == student.terms + [next]
-  require assessed.is_of(policy, student), reassessed.is_of(policy, later)
-  require are_as_planned([next], student, assessed.next_term.load.units)
+  require ahead.is_planned(asked.load.units), ahead.future == [next]
 
-  claim if assessed.next_term.are_met_by(results) { reassessed.standing is :good }
-  claim if reassessed.standing is :good { assessed.next_term.are_nearly_met_by(results) }
+  spec results = ahead.reassessed.terms[ahead.student.terms.size].term
 
-  future_adds_up(
-    policy,
-    student,
-    assessed,
-    [next],
-    assessed.next_term.load.units,
-    later,
-    reassessed,
-  )
+  claim if asked.are_met_by(results) { ahead.reassessed.standing is :good }
+  claim if ahead.reassessed.standing is :good { asked.are_nearly_met_by(results) }
+
+  future_adds_up(ahead, asked.load.units)
   letter_grades_are_all_graded(next, results)
   needs_are_exact(
-    policy,
-    student.next_load,
-    assessed.next_term.retaken,
-    assessed.baseline,
+    ahead.policy,
+    ahead.student.next_load,
+    asked.retaken,
+    ahead.assessed.baseline,
     results,
-    reassessed.overall(),
+    ahead.reassessed.overall(),
   )
 }
 
@@ -323,85 +294,33 @@ pub proof fn every_approval_is_accounted_for(
 
 // Rule 11. A student who takes a proposal's load and retakes, with letter grades, and meets its
 // targets in every term, ends it in good standing. That holds whatever appeals the terms have.
-pub proof fn meeting_the_proposal_gives_good_standing(
-  policy: Policy,
-  student: Student,
-  assessed: Assessment,
-  proposal: Proposal,
-  future: [Term],
-  later: Student,
-  reassessed: Assessment,
-) {
-  require later.terms == student.terms + future
-  require assessed.is_of(policy, student), reassessed.is_of(policy, later)
-  require assessed.recovery == :proposed(proposal)
-  require proposal.plan.terms is some(terms) and terms == future.size
-  require are_as_planned(future, student, proposal.load.units)
-  require every review in reassessed.terms[student.terms.size..] {
-    proposal.plan.is_kept_in(review.term)
-  }
+pub proof fn meeting_the_proposal_gives_good_standing(ahead: Continuation, proposal: Proposal) {
+  require ahead.assessed.recovery == :proposed(proposal), ahead.meets(proposal)
 
-  claim reassessed.standing is :good
+  claim ahead.reassessed.standing is :good
 
-  spec load = proposal.load.units
-  spec plan = proposal.plan
-  future_adds_up(policy, student, assessed, future, load, later, reassessed)
-  prove every at in 0..future.size {
-    plan.min_gpa.units * load <= point_units(future[at].own_attempts()) <= 400 * load
-      and plan.min_credits.units <= passed_units(future[at].own_attempts()) <= load
-  } by {
-    letter_grades_are_all_graded(future[at], reassessed.terms[student.terms.size + at].term)
-  }
-
-  sum_bounds(
-    future,
-    term => point_units(term.own_attempts()),
-    plan.min_gpa.units * load,
-    400 * load,
-  )
-  sum_bounds(future, term => passed_units(term.own_attempts()), plan.min_credits.units, load)
+  future_adds_up(ahead, proposal.load.units)
+  meeting_reaches_standards(ahead, proposal)
 }
 
 // Rule 12. If some number of terms, on the load for that number and with no GPA above `max_gpa`,
 // end in good standing, then a plan was proposed, and it's no longer than that.
-pub proof fn no_shorter_recovery_fits(
-  policy: Policy,
-  student: Student,
-  assessed: Assessment,
-  limits: RecoveryLimits,
-  future: [Term],
-  later: Student,
-  reassessed: Assessment,
-) {
-  require later.terms == student.terms + future
-  require assessed.is_of(policy, student), reassessed.is_of(policy, later)
-  require policy.recovery == limits, 1 <= future.size <= limits.max_terms
-  require assessed.standing is not :good or not policy.is_satisfied_by(assessed.overall())
+pub proof fn no_shorter_recovery_fits(ahead: Continuation, limits: RecoveryLimits) {
+  spec now = ahead.assessed
 
-  spec load = load_units(policy, assessed.overall(), student.next_load, future.size)
+  require ahead.policy.recovery == limits, 1 <= ahead.future.size <= limits.max_terms
+  require now.standing is not :good or not ahead.policy.is_satisfied_by(now.overall())
 
-  require are_as_planned(future, student, load)
-  require every term in future {
-    point_units(term.own_attempts()) <= limits.max_gpa.units * load
-  }
+  spec load = load_units(ahead.policy, now.overall(), ahead.student.next_load, ahead.future.size)
 
-  require reassessed.standing is :good
+  require ahead.is_planned(load), ahead.stays_within(limits.max_gpa, load)
+  require ahead.reassessed.standing is :good
 
-  claim assessed.recovery is some(:proposed(proposal))
+  claim now.recovery is some(:proposed(proposal))
     and proposal.plan.terms is some(terms)
-    and terms <= future.size
+    and terms <= ahead.future.size
 
-  future_adds_up(policy, student, assessed, future, load, later, reassessed)
-  prove every at in 0..future.size {
-    0 <= point_units(future[at].own_attempts())
-      and 0 <= passed_units(future[at].own_attempts()) <= load
-  } by {
-    letter_grades_are_all_graded(future[at], reassessed.terms[student.terms.size + at].term)
-  }
-
-  sum_bounds(future, term => point_units(term.own_attempts()), 0, limits.max_gpa.units * load)
-  sum_bounds(future, term => passed_units(term.own_attempts()), 0, load)
-  prove can_fit(policy, limits.max_gpa, assessed.baseline, student.next_load, future.size)
+  good_future_fits(ahead, limits.max_gpa, ahead.future.size)
 }
 
 // Rule 13. Whatever `recovery` and `next_retakes` are, the standings and reasons are the same.
@@ -477,37 +396,20 @@ pub proof fn later_terms_change_no_earlier_standing(
 // Rule 16. If just meeting an approved plan, on the forecast's load, ends any of its remaining
 // terms in good standing, then the forecast has no shortfalls, and it's of no later a term.
 pub proof fn plan_that_restores_is_never_called_short(
-  policy: Policy,
-  student: Student,
-  assessed: Assessment,
+  ahead: Continuation,
   plan: Plan,
   forecast: Forecast,
-  future: [Term],
-  later: Student,
-  reassessed: Assessment,
 ) {
-  require later.terms == student.terms + future
-  require assessed.is_of(policy, student), reassessed.is_of(policy, later)
-  require assessed.standing == :probation(plan), assessed.plan_forecast == forecast
-  require plan.terms is some(terms) and 1 <= future.size <= terms
-  require are_as_planned(future, student, forecast.load.units)
+  require ahead.assessed.standing == :probation(plan), ahead.assessed.plan_forecast == forecast
+  require plan.terms is some(terms) and 1 <= ahead.future.size <= terms
+  require ahead.just_meets(plan, forecast.load), ahead.reassessed.standing is :good
 
-  spec points = plan.min_gpa.units * forecast.load.units
-  spec passed = least_to_pass(plan, forecast.load)
+  claim forecast.shortfalls.is_empty() and forecast.terms <= ahead.future.size
 
-  require every term in future {
-    point_units(term.own_attempts()) == points and passed_units(term.own_attempts()) == passed
-  }
-
-  require reassessed.standing is :good
-
-  claim forecast.shortfalls.is_empty() and forecast.terms <= future.size
-
-  future_adds_up(policy, student, assessed, future, forecast.load.units, later, reassessed)
-  sum_bounds(future, term => point_units(term.own_attempts()), points, points)
-  sum_bounds(future, term => passed_units(term.own_attempts()), passed, passed)
-  no_shortfalls_means_restored(policy, plan, assessed.baseline, forecast)
-  prove restores(policy, plan, future.size, assessed.baseline, forecast.load)
+  future_adds_up(ahead, forecast.load.units)
+  just_meeting_adds_up(ahead, plan, forecast.load)
+  no_shortfalls_means_restored(ahead.policy, plan, ahead.assessed.baseline, forecast)
+  prove restores(ahead.policy, plan, ahead.future.size, ahead.assessed.baseline, forecast.load)
 }
 
 // Rule 17. No accepted term has two transfers with credits for one course.
@@ -531,77 +433,33 @@ pub proof fn no_course_is_transferred_twice(
 // above `max_gpa`, keeps aid until the term that it names, and is then suspended. If it names none,
 // they keep aid throughout. That includes just meeting it, since it never asks for more.
 pub proof fn proposal_says_when_aid_is_lost(
-  policy: Policy,
-  student: Student,
-  assessed: Assessment,
+  ahead: Continuation,
   limits: RecoveryLimits,
   proposal: Proposal,
-  future: [Term],
-  later: Student,
-  reassessed: Assessment,
 ) {
-  spec start = student.terms.size
+  spec start = ahead.student.terms.size
+  spec reviews = ahead.reassessed.terms
 
-  require later.terms == student.terms + future
-  require assessed.is_of(policy, student), reassessed.is_of(policy, later)
-  require assessed.standing is :good | :warning | :probation(none)
-  require policy.recovery == limits, assessed.recovery == :proposed(proposal)
-  require proposal.plan.terms is some(terms) and terms == future.size
-  require every review in reassessed.terms[start..] { proposal.plan.is_kept_in(review.term) }
-  require every term in future {
-    point_units(term.own_attempts()) <= limits.max_gpa.units * proposal.load.units
-      and term.appeal is not some(:approved(_))
-  }
-
-  // The retakes are in the first term.
-  require every done in 1..=future.size {
-    are_as_planned(future[..done], student, proposal.load.units)
-  }
+  require ahead.assessed.standing is :good | :warning | :probation(none)
+  require ahead.policy.recovery == limits, ahead.assessed.recovery == :proposed(proposal)
+  require ahead.meets(proposal), ahead.stays_within(limits.max_gpa, proposal.load.units)
+  require ahead.retakes_first(proposal.load.units)
+  require every term in ahead.future { term.appeal is not some(:approved(_)) }
 
   claim if proposal.loses_aid_after is some(with_aid) {
-    with_aid < future.size and reassessed.terms[start + with_aid].during is :suspended
+    with_aid < ahead.future.size and reviews[start + with_aid].during is :suspended
   } else {
-    reassessed.standing is :good
+    ahead.reassessed.standing is :good
   }
 
-  claim every at in 0..(proposal.loses_aid_after else future.size) {
-    reassessed.terms[start + at].during is not :suspended
+  claim every at in 0..(proposal.loses_aid_after else ahead.future.size) {
+    reviews[start + at].during is not :suspended
   }
 
-  meeting_the_proposal_gives_good_standing(
-    policy, student, assessed, proposal, future, later, reassessed,
-  )
-  future_adds_up(policy, student, assessed, future, proposal.load.units, later, reassessed)
-  prove every at in start..later.terms.size {
-    reassessed.terms[at].studied() and reassessed.terms[at].appeal is not some(:approved(_))
-  } by {
-    letter_grades_are_all_graded(future[at - start], reassessed.terms[at].term)
-  }
-
-  prove every at in start..later.terms.size {
-    not reassessed.terms[at].shortfalls.has(:credit_limit)
-  } by {
-    limit_was_always_kept(policy, later, reassessed, at)
-  }
-
-  prove every at in start..later.terms.size - 1 {
-    not reassessed.terms[at].shortfalls.is_empty()
-  } by {
-    prove later.terms[..at + 1] == student.terms + future[..at + 1 - start]
-    short_until_the_end(
-      policy,
-      student,
-      assessed,
-      limits,
-      proposal,
-      future[..at + 1 - start],
-      reassessed.terms[at].overall,
-    )
-  }
-
-  standing_runs.aid_runs_out(reassessed.terms, start)
-  later_terms_change_no_earlier_standing(policy, student, assessed, later, reassessed, start)
-  prove assessed.standing == (if start == 0 { :good } else { reassessed.terms[start - 1].after })
+  meeting_the_proposal_gives_good_standing(ahead, proposal)
+  future_follows_on(ahead)
+  short_until_the_end(ahead, limits, proposal)
+  aid_runs_out(reviews, start)
 }
 
 // Rule 18. Nobody else is told that their proposal loses aid.
@@ -619,35 +477,15 @@ pub proof fn only_aid_with_no_plan_is_said_to_be_lost(
 
 // A student who just meets their approved plan, on the forecast's load and for its number of terms,
 // ends short of the standards that the forecast lists, and no others.
-pub proof fn forecast_comes_true(
-  policy: Policy,
-  student: Student,
-  assessed: Assessment,
-  plan: Plan,
-  forecast: Forecast,
-  future: [Term],
-  later: Student,
-  reassessed: Assessment,
-) {
-  require later.terms == student.terms + future
-  require assessed.is_of(policy, student), reassessed.is_of(policy, later)
-  require assessed.standing == :probation(plan), assessed.plan_forecast == forecast
-  require future.size == forecast.terms
-  require are_as_planned(future, student, forecast.load.units)
-
-  spec points = plan.min_gpa.units * forecast.load.units
-  spec passed = least_to_pass(plan, forecast.load)
-
-  require every term in future {
-    point_units(term.own_attempts()) == points and passed_units(term.own_attempts()) == passed
-  }
+pub proof fn forecast_comes_true(ahead: Continuation, plan: Plan, forecast: Forecast) {
+  require ahead.assessed.standing == :probation(plan), ahead.assessed.plan_forecast == forecast
+  require ahead.just_meets(plan, forecast.load), ahead.future.size == forecast.terms
 
   claim every standard: Standard {
     forecast.shortfalls.has(standard)
-      == reassessed.terms[later.terms.size - 1].shortfalls.has(standard)
+      == ahead.reassessed.terms[ahead.later.terms.size - 1].shortfalls.has(standard)
   }
 
-  future_adds_up(policy, student, assessed, future, forecast.load.units, later, reassessed)
-  sum_bounds(future, term => point_units(term.own_attempts()), points, points)
-  sum_bounds(future, term => passed_units(term.own_attempts()), passed, passed)
+  just_meeting_adds_up(ahead, plan, forecast.load)
+  shortfalls_are_unreached(ahead.policy, plan, ahead.assessed.baseline, forecast)
 }
