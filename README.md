@@ -1,11 +1,81 @@
 # Student Aid Progress Standing
 
-A library, with a small command, that replays a student's terms into a financial aid standing: good, warning, suspension or probation. It gives the reasons and the results needed next term, spots when finishing within the credit limit has become impossible, and proposes a plan to recover over several terms.
+A college's aid office has to check every term that its students are progressing well enough to keep their funding. This library, with its small command, does that check. It replays each student's terms into a standing, which is good, warning, suspension or probation, and gives the reasons. It also works out the results needed next term, spots when finishing within the credit limit has become impossible, and can propose a plan to recover over several terms.
+
+## Running the command
+
+Save this as ann.json. It has the office's policy and one student's record.
+
+```json
+{
+  "policy": {"min_gpa": 2, "min_completion": 67, "program_credits": 120, "credit_limit": 180},
+  "students": [
+    {"id": "ann", "terms": [
+      {"name": "Fall", "courses": [
+        {"course": "ART 101", "credits": 6, "grade": "B"},
+        {"course": "BIO 101", "credits": 6, "grade": "F"}]}]}
+  ]
+}
+```
+
+Then build the command and run it, from this folder:
 
     stet build src/aid-standing/main.stet -o tmp/aid-standing
-    tmp/aid-standing examples/office.json
+    tmp/aid-standing ann.json
 
-That reads [examples/office.json](examples/office.json) and prints [examples/office.txt](examples/office.txt). With no file, it reads standard input. It exits with 1 for a mistake in the records, and then reports on nobody, with 2 if it can't read them, or with 3 if it can't write the whole report.
+It prints this report:
+
+```text
+ann: warning, eligible for aid next term
+  Term  Appeal  Aid  Attempted  Earned   GPA  Completion  Ended in
+  Fall  -       yes         12       6  1.50         50%  warning
+
+  Fall: fell short of the standards
+    GPA 1.50 is below 2.00
+    completion 50% is below 67%
+
+  Credits to go: 114, with 54 to spare under the limit of 180
+  To meet the standards next term, on a load of 12 new credits, all with letter grades:
+    Term GPA: at least 2.50
+    Credits to pass: at least 10.08
+    These assume no late grades and no transfers
+```
+
+With no file, it reads standard input. It exits with 1 for a mistake in the records, and then reports on nobody. It exits with 2 if it can't read them, and with 3 if it can't write the whole report.
+
+[examples/office.json](examples/office.json) is a larger example, with a late grade, a transfer, an appeal and a recovery plan. Its report is [examples/office.txt](examples/office.txt).
+
+## Calling the library
+
+In your own Stet program, run `stet add DIR college/aid_standing`, where DIR is this folder. With this as its src/main.stet, it assesses the same student:
+
+```stet
+import college/aid_standing { CourseResult, Policy, Student, Term }
+
+fn main() {
+  policy = Policy { min_gpa: 2, min_completion: 67, program_credits: 120, credit_limit: 180 }
+  art = CourseResult { course: "ART 101", credits: 6, grade: :b }
+  biology = CourseResult { course: "BIO 101", credits: 6, grade: :f }
+  ann = Student { id: "ann", terms: [Term { name: "Fall", courses: [art, biology] }] }
+
+  assessment = aid_standing.assess(policy, ann)
+  Console.print("Standing: {assessment.standing}")
+  if assessment.next_term.term_gpa is some(gpa) { Console.print("GPA needed: {gpa}") }
+}
+```
+
+`stet run` then prints:
+
+```text
+Standing: warning
+GPA needed: 2.50
+```
+
+`assess(policy, student)` takes a `Policy` (src/policy.stet) and a `Student` (src/records.stet). It returns the standing, a review of each term and next term's needs, as data, or fails with `NothingToResolve`, `ListedTwice` or `TransferredTwice`, which name the term and the course, or with `InvalidRetakes`. `parse` reads the JSON, and `render` writes the text.
+
+The assessment's `recovery` is `:proposed`, with a `plan` that's ready to approve, its `load` and the number of terms that it `loses_aid_after`, or `:no_plan_fits`. Its `plan_forecast` has the load, the figures and the `shortfalls` from just meeting an approved plan for `terms` more terms. That's up to the first that would end in good standing, or else all that remain. Each is none where it doesn't apply.
+
+The library does no input or output. [aid_standing.stet](aid_standing.stet) lists all that a caller can use.
 
 ## The input
 
@@ -74,14 +144,6 @@ All of these count `next_retakes` as `repeats` says, and take every other future
 - A plan with no `terms` can be met forever by P grades, or by repeating a passed course.
 
 [NOTES.md](NOTES.md) has the finer rules.
-
-## The library
-
-A Stet program adds this folder with `stet add DIR college/aid_standing`, and then writes `import college/aid_standing`, as [test/caller.sh](test/caller.sh) does. [aid_standing.stet](aid_standing.stet) lists what it can use. The library does no input or output.
-
-`assess(policy, student)` takes a `Policy` (src/policy.stet) and a `Student` (src/records.stet). It returns the standing, a review of each term and next term's needs, as data, or fails with `NothingToResolve`, `ListedTwice` or `TransferredTwice`, which name the term and the course, or with `InvalidRetakes`. `parse` reads the JSON, and `render` writes the text.
-
-The assessment's `recovery` is `:proposed`, with a `plan` that's ready to approve, its `load` and the number of terms that it `loses_aid_after`, or `:no_plan_fits`. Its `plan_forecast` has the load, the figures and the `shortfalls` from just meeting an approved plan for `terms` more terms. That's up to the first that would end in good standing, or else all that remain. Each is none where it doesn't apply.
 
 ## What's proved
 
