@@ -147,51 +147,38 @@ All of these count `next_retakes` as `repeats` says, and take every other future
 
 ## What's proved
 
-These are proved of what `assess` returns, for any policy and student. The numbers are those of the rules in NOTES.md, and [src/rules.stet](src/rules.stet) states each one.
+All 18 rules that must always hold, in [NOTES.md](NOTES.md), are proved of what `assess` returns, for any policy and student and on the conditions below. They include that a repeat earns its credits once, that nobody gets two warnings in a row, that sitting out never clears a suspension, and that meeting a plan keeps aid. [src/rules.stet](src/rules.stet) states each one.
 
-Rules 7, 11, 12, 16 and 18 look ahead, and cover only *planned terms*. Each of those has the stated load, all with letter grades. Their courses are the planned retakes and new courses. A W, I, P or NP, any other repeat, a transfer or a late grade isn't covered.
+These are proved too:
 
-1. Every course and transfer given is attempted exactly once, and a late grade adds no attempt. Each course earns its largest pass, and no more.
-2. A term of study on warning is never followed by another on warning, however many terms off lie between them.
-3. Without an approved appeal, a suspension outlasts any number of terms off.
-4. A student on probation who meets the approved plan keeps aid, on the same targets, in every term that it covers, until they're in good standing or another plan is approved.
-5. After a term of study, a student is in good standing exactly when their record so far meets every standard.
-6. Once the credits to spare are negative, nothing that the student does can finish the program within the limit. Until then, they can earn its credits within the limit by passing their open incompletes, and the credits to go in new courses. That doesn't mean that their GPA can recover.
-7. A planned term with the GPA and the credits that next term's needs ask for ends in good standing. With a hundredth less of either, it doesn't. "Out of reach" means that no result would do.
-8. A term whose only letter grades are Fs, on time or late, never raises the GPA. Whatever else a student's latest term has, failing one more course never ends it with a higher GPA.
-9. Two accepted records that differ only in the order of their terms' courses get the same standings, reasons and figures. That both are accepted or neither is only tested.
-10. A review says that an approved appeal changed nothing exactly when it neither lifted a suspension nor gave a plan to a student on probation. Printing that is only tested.
-11. A student who meets a proposed plan's targets in each of its planned terms ends it in good standing. They may still be suspended on the way, as rule 18 says.
-12. A student who's due a proposal gets the shortest, if they can reach good standing in up to `max_terms` planned terms with no term's GPA above `max_gpa`. This is for the load in "Looking ahead", and another load might do better. Printing "No recovery plan fits" is only tested.
-13. Two accepted records that differ only in `next_retakes`, under policies that differ only in `recovery`, get the same standings and reasons.
-14. A term off restores good standing exactly when the student is on warning or probation during it, it posts a late grade, and the record then meets every standard. Just those terms have the reason `:meets_after_late_grades`.
-15. Two accepted records that begin with the same terms get the same standings, reasons and figures for those, whatever late grades follow.
-16. If just meeting an approved plan would restore good standing in any of its remaining terms, `plan_forecast` has no shortfalls, and stops by that term. Just meeting it means planned terms with exactly its GPA and the fewest credits that meet it, to the hundredth. Real grades may not allow that: a GPA of 3.5 takes passing far more than 50%. So a plan can be called short even though everyone who meets it with letter grades recovers. Leaving out the "Just meeting the plan" lines is only tested.
-17. No accepted term has two transfers with credits for one course.
-18. A student with aid and no approved plan, who meets their proposal in planned terms with no GPA above `max_gpa`, has aid for exactly the terms that it `loses_aid_after`, and is then suspended. If that's none, they have aid throughout and end in good standing. This is with any retakes in the first term, and no appeal approved on the way. Nobody else's proposal has such a number. Printing the line is only tested.
+- The totals, the standards missed and the standings are as "How it counts" says, and the reason given for a standing is true. Rounding never moves a figure across a threshold.
+- `assess` refuses a student exactly when a late grade has no open incomplete, or a term's rows or the retakes break a limit in "The input".
+- The loads and a proposal's targets are as "Looking ahead" says. Just meeting an approved plan for its forecast's `terms` misses exactly the standards that the forecast lists.
 
-And along the way:
+### The conditions
 
-- Each review has its own term's name, appeal and course totals, the totals of the record up to then, and just the standards that those miss. The standing and the credits to earn, to go and to spare come from the last review, and the needs from that and the retakes.
-- The totals are as "How it counts" says, including how many credits each of a repeat's grades has in the GPA. No course weighs less in it than its largest attempt with a letter grade. A late grade goes to the course's oldest open incomplete with credits, or else its oldest without.
-- `assess` refuses a student exactly when a late grade has no open incomplete, a term lists a course twice with credits in its `courses` or in its `transfers`, or the retakes break a limit in "The input".
-- The reason given for a standing is true of that term. Which of a plan's targets a term missed is worked out correctly, but listing them in the report is only tested.
-- An appeal that's denied or not needed changes nothing, and only another approved plan replaces a plan.
-- A student in good standing who can still finish keeps aid for the next term. A term off changes no standing, unless an appeal is approved for it, the limit can't be kept, or rule 14 applies.
-- Next term's load is the planned one, or else the usual one, cut to the room under the limit if there's some.
-- A proposal's load and targets are as "Looking ahead" says, and its completion is its credits over its load, rounded down.
-- Just meeting an approved plan for the forecast's `terms` ends short of just the standards that `plan_forecast` lists. A forecast that lists any is of all the plan's remaining terms.
-- A rounded GPA or rate is below a threshold exactly when the real one is.
+What's proved about needs, proposals and forecasts, which includes rules 7, 11, 12, 16 and 18, covers only *planned terms*. Each of those has the stated load, made up of the planned retakes and new courses, all with letter grades. A W, I, P or NP, any other repeat, a transfer or a late grade isn't covered. To see what one would do, replay it as another term.
 
-## Where the proofs stop
+| Rule | What limits its proof |
+|-|-|
+| 3, sitting out | No appeal is approved for those terms. |
+| 4, meeting a plan | It covers the plan's terms, until the student is in good standing or another plan is approved. |
+| 6, finishing | "Possible" means by passing the open incompletes, and the credits to go in new courses. The GPA may still not recover. |
+| 7, next term's needs | They're the least to within a hundredth. |
+| 8, failing | It covers a term whose only letter grades are Fs, on time or late, and one more F in a student's latest term. |
+| 9, 13 and 15, comparing two records | Both records are accepted. |
+| 11, meeting a proposal | The student may still be suspended on the way. |
+| 12, the shortest plan | The student is due a proposal. It's compared with up to `max_terms` terms with no GPA above `max_gpa`, on the load in "Looking ahead". Another load might do better. |
+| 16, and any forecast | "Just meeting" a plan means exactly its GPA and the fewest credits that meet it, to the hundredth. Real grades may not allow that, so a plan can be called short though everyone who meets it with letter grades recovers. |
+| 18, losing aid | No term's GPA is above `max_gpa`, any retakes are in the first term, and no appeal is approved on the way. |
 
-They start at a `Policy` and a `Student`, and end at an `Assessment`. These are only tested:
+The proofs hold for calls that return. Overflow is checked at run time, and would take hundreds of millions of courses for one student. The ranges of numbers, blank names, and duplicate ids and term names are checked at run time too. `parse` fails on those, and a caller that builds such a value itself panics.
 
-- Reading the JSON, writing the report, and the command. That includes printing "impossible" just when the credits to spare are negative and some are still to be earned.
-- Which names are blank, and which ids and term names are duplicates.
-- Which names are the same course, what each grade is worth, and which grades pass. The claims share these with the code.
-- Which reason is given when the credit limit and another both apply.
+## What's only tested
 
-The proofs hold for calls that return. Overflow is checked at run time, and would take hundreds of millions of courses for one student. The ranges of the input's numbers, that no name is blank and that ids and term names are distinct, are checked at run time too. `parse` fails on those, and a caller that builds such a value itself panics.
+- Reading the JSON, writing the report and the command are only tested. So where a rule says what a student is told, the assessment is proved right, but printing or leaving out that line isn't.
+- Which names are blank, are duplicates or are the same course is only tested. So are what each grade is worth and which grades pass. The claims take all of these from the code.
+- That the order of a term's courses never decides whether a record is accepted is only tested.
+- Which reason is given when the credit limit and another both apply is only tested, and so is which of several mistakes is named.
 
-Besides examples, every review of 3,000 random students, with every grade and every reason, is compared with an independent model. So are random students' retakes, proposals and forecasts. Other tests replay next terms on either side of the results asked for, take each F out of random records, shuffle their rows, pad their names with invisible characters, and check what their reports say about finishing, each appeal and losing aid. Every Unicode character is tried in a name. The built command is run on 20,000 students, and a new program adds the library and calls it.
+Besides examples, the tests compare thousands of random students' reviews, retakes, proposals and forecasts with an independent model, in [src/model.tests](src/model.tests). They try every Unicode character in a name, run the built command on 20,000 students, call the library from a new program, and run this page's examples. To check everything, run `stet prove --thorough` and then `stet test --thorough --scripts`.
