@@ -152,6 +152,7 @@ All 18 rules that must always hold, in [NOTES.md](NOTES.md), are proved of what 
 These are proved too:
 
 - The totals, the standards missed and the standings are as "How it counts" says, and the reason given for a standing is true. Rounding never moves a figure across a threshold.
+- A late grade goes to the incomplete that NOTES.md says. An appeal that's denied or not needed changes nothing, and only another approved plan replaces a plan.
 - `assess` refuses a student exactly when a late grade has no open incomplete, or a term's rows or the retakes break a limit in "The input".
 - The loads and a proposal's targets are as "Looking ahead" says. Just meeting an approved plan for its forecast's `terms` misses exactly the standards that the forecast lists.
 
