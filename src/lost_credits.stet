@@ -1,8 +1,7 @@
 // Lemmas about the credits that were attempted and can no longer be earned. None of this runs.
 import ./entries {
   Entry, adding_changes_one_course, are_new, attempts_in, by_course, courses_in,
-  late_grade_adds_no_attempt, late_grade_changes_one_course, new_course_stands_alone, open_attempt,
-  with_late_grade,
+  late_grade_changes_one_course, new_course_stands_alone, open_attempt, with_late_grade,
 }
 import ./grades { Grade }
 import ./posting { given_in, record_of, with_late_grades }

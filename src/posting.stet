@@ -1,8 +1,8 @@
 // What the claims mean by posting a student's terms to a list of entries. None of this runs.
-import ./entries { Entry, open_at, with_late_grade, late_grade_adds_no_attempt }
+import ./entries { Entry, open_at, with_late_grade }
 import ./records { CourseResult, Resolution, Term, Transfer }
 import ./totals { Attempt }
-import ./transcript { CourseKey, course_key }
+import ./transcript { course_key }
 
 // The record as it stood at the end of these terms.
 pub spec fn record_of(terms: [Term]) -> [Entry] {
